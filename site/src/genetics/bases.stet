@@ -1,0 +1,31 @@
+// The four letters of DNA, and its two strands.
+
+pub table Base | letter: Str {
+  a            | "A"
+  c            | "C"
+  g            | "G"
+  t            | "T"
+}
+
+// The letter that faces this one on the other strand.
+pub table partner(base: Base) -> Base {
+  :a => :t
+  :c => :g
+  :g => :c
+  :t => :a
+}
+
+claim every base: Base { partner(base) != base and partner(partner(base)) == base }
+
+// The forward strand is read toward higher positions, and the reverse strand toward lower ones.
+pub table Strand | arrow: Str | step: Int {
+  forward        | "→"        | 1
+  reverse        | "←"        | -1
+}
+
+// What this strand has where the forward strand has `base`. It also converts the other way.
+pub fn Strand.read(self, base: Base) -> Base {
+  if self == :forward { base } else { partner(base) }
+}
+
+pub fn spell(bases: [Base]) -> Text { bases.map(base => base.letter).join("") }
