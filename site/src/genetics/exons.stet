@@ -1,0 +1,101 @@
+// Exons are joined into a message. This converts between a position on the chromosome and an offset
+// in that message, which counts from 0 in the direction of reading.
+import ./bases { Strand }
+import ./span { Span, are_in_order }
+
+pub type Exons {
+  pub readonly strand: Strand,
+  pub readonly spans: List<Span>,  // These go from left to right, whichever way they're read.
+  pub readonly size: Int,          // The number of letters in the message.
+}
+  claim @spans.size > 0 and are_in_order(@spans)
+  claim @size == @spans.sum(exon => exon.size())
+
+pub fn Exons.of(strand: Strand, take spans: List<Span>) -> Exons? {
+  if spans.is_empty() or not are_in_order(spans) { return none }
+  size = spans.sum(exon => exon.size())
+  Exons { strand, spans, size }
+}
+
+pub fn Exons.has(self, position: Int) -> Bool { @spans.any(exon => exon.has(position)) }
+
+// From the first exon to the last, with the gaps between.
+pub fn Exons.extent(self) -> Span {
+  Span { start: @spans[0].start, end: @spans[@spans.size - 1].end }
+}
+
+// What an offset means: the number of letters of exons that are read before this one.
+pub spec fn Exons.read_before(self, position: Int) -> Int {
+  left = letters_left_of(@spans, position)
+  if @strand == :forward { left } else { @size - 1 - left }
+}
+
+spec fn letters_left_of(spans: [Span], position: Int) -> Int {
+  spans.sum(exon => min(max(position, exon.start), exon.end) - exon.start)
+}
+
+pub fn Exons.offset_of(self, position: Int) -> Int? {
+  claim (result is not none) == @has(position)
+  claim if result is some(offset) { offset == @read_before(position) and 0 <= offset < @size }
+
+  if not @has(position) { return none }
+  proof count_grows(@spans, position, position)
+  @flip(@spans.sum(exon => min(max(position, exon.start), exon.end) - exon.start))
+}
+
+pub fn Exons.position_of(self, offset: Int) -> Int {
+  require 0 <= offset < @size
+  claim @has(result) and @read_before(result) == offset
+
+  nth_from_left(@spans, @flip(offset))
+}
+
+// Turns a count from the left into a count in the direction of reading, and back.
+fn Exons.flip(self, count: Int) -> Int {
+  if @strand == :forward { count } else { @size - 1 - count }
+}
+
+fn nth_from_left(spans: [Span], count: Int) -> Int {
+  proved require are_in_order(spans) and 0 <= count < spans.sum(exon => exon.size())
+  claim spans.any(exon => exon.has(result)) and letters_left_of(spans, result) == count
+
+  first = spans[0]
+  if count < first.size() {
+    prove letters_left_of(spans[1..], first.start + count) == 0
+    return first.start + count
+  }
+
+  position = nth_from_left(spans[1..], count - first.size())
+  prove position > first.end
+  prove letters_left_of(spans, position) == first.size() + letters_left_of(spans[1..], position)
+  position
+}
+
+// The message keeps the chromosome's order on the forward strand, and reverses it on the other. So
+// no two letters share an offset.
+pub proof fn keeps_order(exons: Exons, a: Int, b: Int) {
+  claim if exons.has(a) and exons.has(b) {
+    is_read_first = if exons.strand == :forward { a < b } else { a > b }
+    (exons.read_before(a) < exons.read_before(b)) == is_read_first
+      and (exons.read_before(a) == exons.read_before(b)) == (a == b)
+  }
+
+  count_grows(exons.spans, a, b)
+  count_grows(exons.spans, b, a)
+}
+
+proof fn count_grows(spans: [Span], left: Int, right: Int) {
+  spec is_inside = spans.any(exon => exon.has(left))
+  spec total = spans.sum(exon => exon.size())
+  claim 0 <= letters_left_of(spans, left) <= total
+  claim if is_inside { letters_left_of(spans, left) < total }
+  claim if left <= right {
+    letters_left_of(spans, left) <= letters_left_of(spans, right)
+  }
+
+  claim if is_inside and left < right {
+    letters_left_of(spans, left) < letters_left_of(spans, right)
+  }
+
+  if spans.size > 0 { count_grows(spans[1..], left, right) }
+}

@@ -1,0 +1,31 @@
+// Positions on the chromosome, which count from 1.
+
+pub const chromosome_length = 2_400_000
+pub const whole_chromosome = Span { start: 1, end: chromosome_length + 1 }
+
+// The edge of a letter. It has the position of the letter to its right.
+pub type Edge = Int where 1 <= it <= chromosome_length + 1
+
+// A run of letters, where `end` is just past the last of them.
+pub data Span { start: Edge, end: Edge } where start < end
+
+pub fn Span.size(self) -> Int { @end - @start }
+
+pub fn Span.last(self) -> Int { @end - 1 }
+
+pub fn Span.has(self, position: Int) -> Bool { @start <= position < @end }
+
+pub fn Span.overlaps(self, other: Span) -> Bool { @start < other.end and other.start < @end }
+
+// Whether the spans go from left to right, with a gap after each.
+pub fn are_in_order(spans: [Span]) -> Bool {
+  claim result == every j in 0..spans.size {
+    every i in 0..j { spans[i].end < spans[j].start }
+  }
+
+  for j in 1..spans.size {
+    if spans[j - 1].end >= spans[j].start { return false }
+  }
+
+  true
+}
