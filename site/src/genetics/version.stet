@@ -1,0 +1,105 @@
+// A version of a gene is a choice of its exons. The letters that code for its protein are numbered
+// from 1, beginning at the A of ATG. Those numbers are its coding positions, written as c.1.
+import ./bases { Base, Strand }
+import ./code { Amino, decode, translate }
+import ./dna { Dna }
+import ./exons { Exons, keeps_order }
+
+pub type Version {
+  pub readonly name: Text,
+  pub readonly exons: Exons,
+  pub readonly lead: Size,         // The number of letters in the message before ATG.
+  pub readonly coding_size: Size,  // This includes the stop triplet.
+}
+  claim @coding_size >= 3 and @coding_size % 3 == 0 and @lead + @coding_size <= @exons.size
+
+// Reads the joined exons from their first ATG. It's none if there's no ATG, or no stop after it.
+pub fn Version.find(name: Str, take exons: Exons, dna: Dna) -> Version? {
+  message = dna.join(exons)
+  lead = try find_start(message)
+  coding_size = 3 * (translate(message[lead..]).size + 1)
+  if lead + coding_size > exons.size { return none }
+  Version { name, exons, lead, coding_size }
+}
+
+fn find_start(message: [Base]) -> Size? {
+  for at in 0..message.size - 2 {
+    if decode(message[at], message[at + 1], message[at + 2]) == :met { return at }
+  }
+
+  none
+}
+
+pub fn Version.strand(self) -> Strand { @exons.strand }
+
+// The number of amino acids in the protein.
+pub fn Version.protein_size(self) -> Int { @coding_size / 3 - 1 }
+
+pub fn Version.to_chromosome(self, coding: Int) -> Int {
+  require 1 <= coding <= @coding_size
+
+  @exons.position_of(@lead + coding - 1)
+}
+
+pub fn Version.to_coding(self, position: Int) -> Int? {
+  coding = (try @exons.offset_of(position)) - @lead + 1
+  if 1 <= coding <= @coding_size { coding } else { none }
+}
+
+// The number of the triplet that a coding position is in. Triplets count from 1 too.
+pub fn triplet_of(coding: Int) -> Int { (coding + 2) / 3 }
+
+// Where a triplet's letters are on the chromosome, in the order that they're read.
+pub fn Version.triplet_positions(self, number: Int) -> [Int; 3] {
+  [@to_chromosome(3 * number - 2), @to_chromosome(3 * number - 1), @to_chromosome(3 * number)]
+}
+
+// What a triplet stands for, going by its three letters on the chromosome.
+pub fn Version.amino(self, dna: Dna, number: Int) -> Amino {
+  [first, second, third] = @triplet_positions(number)
+  strand = @strand()
+  decode(dna.letter(strand, first), dna.letter(strand, second), dna.letter(strand, third))
+}
+
+pub fn Version.protein(self, dna: Dna) -> List<Amino> { translate(dna.join(@exons)[@lead..]) }
+
+// A coding position leads to a letter of an exon, which leads back to it. That's the letter which
+// the joined message has there, whichever way the gene is read.
+pub proof fn coding_round_trips(version: Version, dna: Dna, coding: Int) {
+  require 1 <= coding <= version.coding_size
+
+  spec position = version.to_chromosome(coding)
+  claim version.exons.has(position) and version.to_coding(position) == coding
+  claim dna.join(version.exons)[version.lead + coding - 1] == dna.letter(version.strand(), position)
+}
+
+pub proof fn chromosome_round_trips(version: Version, position: Int) {
+  claim if version.to_coding(position) is some(coding) { version.to_chromosome(coding) == position }
+
+  if version.to_coding(position) is some(coding) {
+    keeps_order(version.exons, position, version.to_chromosome(coding))
+  }
+}
+
+// Reading always goes on to the very next letter of an exon, however long a gap comes first. So no
+// letter is dropped or read twice where two exons are joined.
+pub proof fn skips_only_gaps(version: Version, coding: Int, other: Int) {
+  require 1 <= coding < version.coding_size
+
+  spec here = version.to_chromosome(coding)
+  spec next = version.to_chromosome(coding + 1)
+  claim if version.strand() == :forward { here < next } else { next < here }
+  claim if min(here, next) < other < max(here, next) { not version.exons.has(other) }
+
+  keeps_order(version.exons, here, next)
+  keeps_order(version.exons, here, other)
+  keeps_order(version.exons, other, next)
+}
+
+// Each amino acid of the protein comes from its triplet's three letters, wherever those are.
+pub proof fn triplet_is_read_as_one(version: Version, dna: Dna, number: Int) {
+  require 1 <= number <= version.coding_size / 3
+  claim if version.protein(dna).get(number - 1) is some(amino) {
+    amino == version.amino(dna, number)
+  }
+}
