@@ -24,6 +24,19 @@ pub fn Exons.extent(self) -> Span {
   Span { start: @spans[0].start, end: @spans[@spans.size - 1].end }
 }
 
+// The gaps between the exons, from left to right.
+pub fn Exons.gaps(self) -> List<Span> {
+  List.filled_by(@spans.size - 1, i => Span { start: @spans[i].end, end: @spans[i + 1].start })
+}
+
+// The exons as they'd be if the gap after the one at `index` weren't cut out.
+pub fn Exons.keeping_gap(self, index: Int) -> Exons {
+  var spans = copy @spans
+  spans[index].end = @spans[index + 1].end
+  spans.remove(index + 1)
+  Exons.of(@strand, spans) else panic("joining two exons keeps them all in order")
+}
+
 // What an offset means: the number of letters of exons that are read before this one.
 pub spec fn Exons.read_before(self, position: Int) -> Int {
   left = letters_left_of(@spans, position)

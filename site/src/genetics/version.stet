@@ -1,7 +1,7 @@
 // A version of a gene is a choice of its exons. The letters that code for its protein are numbered
 // from 1, beginning at the A of ATG. Those numbers are its coding positions, written as c.1.
 import ./bases { Base, Strand }
-import ./code { Amino, decode, translate }
+import ./code { Amino, amino_at, decode, translate }
 import ./dna { Dna }
 import ./exons { Exons, keeps_order }
 
@@ -15,6 +15,10 @@ pub type Version {
 
 // Reads the joined exons from their first ATG. It's none if there's no ATG, or no stop after it.
 pub fn Version.find(name: Str, take exons: Exons, dna: Dna) -> Version? {
+  claim if result is some(found) {
+    found.starts_on(dna) and found.protein(dna).size == found.protein_size()
+  }
+
   message = dna.join(exons)
   lead = try find_start(message)
   coding_size = 3 * (translate(message[lead..]).size + 1)
@@ -46,6 +50,30 @@ pub fn Version.to_coding(self, position: Int) -> Int? {
   if 1 <= coding <= @coding_size { coding } else { none }
 }
 
+// What a letter is to a version. A gap is known by its index from the left.
+pub type Role =
+  | outside
+  | in_gap
+  | splice_signal(gap: Int)  // One of the two letters at either end of a gap, which mark the cut.
+  | before_start
+  | coding(Int)
+  | after_stop
+
+pub fn Version.role_of(self, position: Int) -> Role {
+  if @to_coding(position) is some(coding) { return :coding(coding) }
+  if @exons.offset_of(position) is some(offset) {
+    return if offset < @lead { :before_start } else { :after_stop }
+  }
+
+  gaps = @exons.gaps()
+  index = gaps.find_where(gap => gap.has(position)) else return :outside
+  if gaps[index].start + 2 <= position < gaps[index].end - 2 {
+    :in_gap
+  } else {
+    :splice_signal(index)
+  }
+}
+
 // The number of the triplet that a coding position is in. Triplets count from 1 too.
 pub fn triplet_of(coding: Int) -> Int { (coding + 2) / 3 }
 
@@ -62,6 +90,11 @@ pub fn Version.amino(self, dna: Dna, number: Int) -> Amino {
 }
 
 pub fn Version.protein(self, dna: Dna) -> List<Amino> { translate(dna.join(@exons)[@lead..]) }
+
+// Whether the version has an ATG where it starts, on this DNA.
+pub spec fn Version.starts_on(self, dna: Dna) -> Bool {
+  amino_at(dna.join(@exons)[@lead..], 0) == :met
+}
 
 // A coding position leads to a letter of an exon, which leads back to it. That's the letter which
 // the joined message has there, whichever way the gene is read.
