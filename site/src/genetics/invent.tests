@@ -1,0 +1,52 @@
+import ./bases { spell }
+import ./change { Change, compare }
+
+test "genes are in order, run both ways, and stay out of the centromere" {
+  for i in 1..moth.genes.size {
+    expect moth.genes[i - 1].extent().end < moth.genes[i].extent().start
+  }
+
+  expect moth.genes.count(gene => gene.strand() == :forward) >= 40
+  expect moth.genes.count(gene => gene.strand() == :reverse) >= 40
+  expect not moth.genes.any(gene => gene.extent().overlaps(moth.centromere))
+  expect Set.of(moth.genes.map(gene => gene.name)).size == moth.genes.size
+}
+
+test "every version runs from ATG to its only stop, and every gap from GT to AG" {
+  for gene in moth.genes {
+    expect 1 <= gene.versions.size <= 3
+    for version in gene.versions {
+      aminos = List.filled_by(version.coding_size / 3, i => version.amino(moth.dna, i + 1))
+      expect aminos[0] == :met and aminos.find(:stop) == aminos.size - 1
+      for gap in version.exons.gaps() {
+        ends = [gap.start, gap.start + 1, gap.end - 2, gap.end - 1]
+        forward = spell(ends.map(position => moth.dna.letter(:forward, position)))
+        expect forward == if gene.strand() == :forward { "GTAG" } else { "CTAC" }
+      }
+    }
+  }
+}
+
+test "a full version starts in exon 1 and stops in the last" {
+  for gene in moth.genes {
+    full = gene.versions[0]
+    expect gene.exon_number(full.to_chromosome(1)) == 1
+    expect gene.exon_number(full.to_chromosome(full.coding_size)) == gene.exon_spans().size
+  }
+}
+
+test "the quick verdict agrees with the whole protein, in and around the exons of real genes" {
+  gene = moth.genes[each(0..4)]
+  for exon in gene.exon_spans() {
+    for version in gene.versions {
+      before = version.protein(moth.dna)
+      for position in exon.start - 3..exon.end + 3 {
+        for to in Base.all {
+          change = Change { position, to }
+          slow = compare(before, change.protein(moth.dna, version))
+          expect change.quick_verdict(moth.dna, version) == slow
+        }
+      }
+    }
+  }
+}
