@@ -3,6 +3,8 @@
 pub const chromosome_length = 2_400_000
 pub const whole_chromosome = Span { start: 1, end: chromosome_length + 1 }
 
+pub type Position = Int where 1 <= it <= chromosome_length
+
 // The edge of a letter. It has the position of the letter to its right.
 pub type Edge = Int where 1 <= it <= chromosome_length + 1
 
