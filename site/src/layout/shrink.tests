@@ -1,8 +1,5 @@
-import ../genetics/invent { moth }
 import ../genetics/span { Position }
-
-const moth_exons = moth.genes.flat_map(gene => gene.exon_spans())
-const moth_folds = find_folds(moth_exons)
+import ./helpers { moth_exons, moth_folds }
 
 test "a long gap shrinks between its margins, and a short one is left alone" {
   exons = [
