@@ -11,6 +11,10 @@ pub type Edge = Int where 1 <= it <= chromosome_length + 1
 // A run of letters, where `end` is just past the last of them.
 pub data Span { start: Edge, end: Edge } where start < end
 
+pub fn Span.at(position: Position) -> Span { Span { start: position, end: position + 1 } }
+
+pub fn Span.label(self) -> Text { "{@start.with_commas()} – {@last().with_commas()}" }
+
 pub fn Span.size(self) -> Int { @end - @start }
 
 pub fn Span.last(self) -> Int { @end - 1 }

@@ -1,0 +1,15 @@
+// Steps that the page's tests share. The window, and so the track, is 1,280 pixels wide.
+import test_tabs { BrowserTab, css }
+
+pub const track = css("#track")
+
+pub fn text_of(tab: BrowserTab, selector: Str) -> Text { tab.texts(css(selector)).join(" | ") }
+
+pub fn location(tab: BrowserTab) -> Text { text_of(tab, ".location") }
+
+pub fn drag_track(tab: BrowserTab, from: F64, to: F64) {
+  tab.point_at(track, from, 150.0)
+  tab.pointer_down()
+  tab.point_at(track, to, 150.0)
+  tab.pointer_up()
+}

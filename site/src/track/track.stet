@@ -1,0 +1,64 @@
+// The main picture, and the gestures that move it.
+import extra/gestures
+import ../layout/ruler { marks }
+import ../state/camera
+import ./shapes { ruler_bottom, track_height }
+import ./strands { Strands }
+
+var pointers = gestures.Pointers.new()
+
+// A scroll bar makes the picture a little narrower than the window, which its units go by.
+fn units_per_pixel(event: PointerEvent) -> F64 { camera.width / max(event.width, 1.0) }
+
+fn follow(motion: gestures.Motion, scale: F64) {
+  camera.jump_to(camera.frame.moved(motion.x * scale, motion.dx * scale, motion.scale))
+}
+
+fn move(event: PointerEvent) {
+  if @pointers.move(event) is some(motion) { follow(motion, units_per_pixel(event)) }
+}
+
+// A wheel zooms, and a sideways swipe on a trackpad moves along.
+fn turn_wheel(event: PointerEvent) {
+  follow(
+    gestures.wheel(event, always_zooms: event.dy.abs() >= event.dx.abs()),
+    units_per_pixel(event),
+  )
+}
+
+pub view Track() {
+  <svg
+    id="track"
+    viewBox="0 0 {camera.width} {track_height}"
+    role="application"
+    aria-label="Gene track"
+    tabindex="0"
+    on.pointerdown={if event.button == 0 { @pointers.press(event) }}
+    on.pointermove={move(event)}
+    on.pointerup={@pointers.lift(event)}
+    on.pointercancel={@pointers.cancel(event)}
+    on.wheel.prevent={turn_wheel(event)}
+  >
+    <Ruler/>
+    <Strands/>
+  </svg>
+}
+
+view Ruler() {
+  live all = marks(camera.frame)
+
+  <g class="ruler">
+    <line x1="0" x2={camera.width} y1={ruler_bottom} y2={ruler_bottom}/>
+    <path
+      d={@all
+        .map(mark => "M{mark.x} {ruler_bottom}v-{if mark.has_label { 10 } else { 4 }}")
+        .join("")}
+    />
+    for mark in @all {
+      // A number that's cut off by the edge would read as another number.
+      if mark.has_label and 30.0 <= mark.x <= camera.width - 30.0 {
+        <text x={mark.x} y="17">{mark.position.with_commas()}</text>
+      }
+    }
+  </g>
+}
