@@ -1,4 +1,4 @@
-import ./state/camera
+import ./toolbar { Toolbar }
 import ./track/track { Track }
 
 view Page() {
@@ -8,7 +8,7 @@ view Page() {
         <h1>"Gene Track Browser"</h1><p>"Chromosome 7 of the lantern moth, an invented animal"</p>
       </hgroup>
     </header>
-    <p class="location">{camera.visible.label()}</p>
+    <Toolbar/>
     <Track/>
   </main>
 }

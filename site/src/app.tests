@@ -1,11 +1,58 @@
-import test_tabs { open_tab }
-import ./helpers { drag_track, location }
+import test_tabs { open_tab, wait }
+import ./helpers { click, drag_track, location, text_of, track }
 
 with test_tabs
 
-test "dragging moves along the chromosome" {
+test "the buttons zoom from the whole chromosome down to letters" {
   tab = open_tab("/")
-  expect location(tab) == "297,000 – 301,499"
+  click(tab, "Chromosome")
+  expect location(tab) == "1 – 2,400,000" and tab.is_disabled("Zoom out")
+  click(tab, "Zoom in")
+  expect location(tab) == "600,001 – 1,800,000" and text_of(tab, ".in-view") == "1,200,000 letters"
+  for level in ["Region", "Gene", "Letters"] {
+    click(tab, level)
+    expect text_of(tab, ".segmented [aria-pressed=true]") == level
+  }
+
+  click(tab, "Zoom in")
+  expect text_of(tab, ".in-view") == "37 letters" and tab.is_disabled("Zoom in")
+}
+
+test "dragging moves along the chromosome, and takes over from a flight" {
+  tab = open_tab("/")
+  click(tab, "Chromosome")
+  click(tab, "Zoom in")
   drag_track(tab, 700.0, 572.0)
-  expect location(tab) == "297,450 – 301,949"
+  expect location(tab) == "720,001 – 1,920,000"
+
+  tab.click("Letters")
+  wait(200ms)
+  drag_track(tab, 700.0, 572.0)
+  stopped_at = location(tab)
+  wait(2s)
+  expect location(tab) == stopped_at
+}
+
+test "a pinch zooms, and one that's interrupted leaves no finger behind" {
+  tab = open_tab("/")
+  click(tab, "Chromosome")
+  tab.finger_down(track, 540.0, 150.0)
+  tab.finger_down(track, 740.0, 150.0, finger: 2)
+  tab.finger_move(track, 440.0, 150.0)
+  tab.finger_move(track, 840.0, 150.0, finger: 2)
+  tab.cancel_touch()
+  expect location(tab) == "600,001 – 1,800,000"
+  drag_track(tab, 700.0, 572.0)
+  expect location(tab) == "720,001 – 1,920,000"
+}
+
+test "the switch keeps the same letters in view, even if it's flipped back halfway" {
+  tab = open_tab("/")
+  (before, ruler) = (location(tab), text_of(tab, ".ruler text"))
+  tab.click("Shrink gaps")
+  wait(300ms)
+  click(tab, "Shrink gaps")
+  expect location(tab) == before and text_of(tab, ".ruler text") == ruler
+  click(tab, "Shrink gaps")
+  expect location(tab) == before and text_of(tab, ".ruler text") != ruler
 }

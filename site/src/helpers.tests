@@ -1,5 +1,5 @@
 // Steps that the page's tests share. The window, and so the track, is 1,280 pixels wide.
-import test_tabs { BrowserTab, css }
+import test_tabs { BrowserTab, css, wait }
 
 pub const track = css("#track")
 
@@ -12,4 +12,10 @@ pub fn drag_track(tab: BrowserTab, from: F64, to: F64) {
   tab.pointer_down()
   tab.point_at(track, to, 150.0)
   tab.pointer_up()
+}
+
+// Clicks, and waits for the view to come to rest.
+pub fn click(tab: BrowserTab, target: Str) {
+  tab.click(target)
+  wait(1.5s)
 }

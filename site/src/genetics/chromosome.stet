@@ -36,6 +36,11 @@ pub fn Chromosome.gene_at(self, position: Int) -> read Gene? {
   @genes.first_where(gene => gene.extent().has(position))
 }
 
+pub fn Chromosome.nearest_gene(self, position: Int) -> read Gene {
+  @genes.min_by(gene => max(gene.extent().start - position, position - gene.extent().last()))
+    else panic("there are no genes")
+}
+
 // The number of genes whose left end is in the span, so that no gene counts in two neighbors.
 pub fn Chromosome.count_genes(self, span: Span) -> Int {
   @genes.count(gene => span.has(gene.extent().start))

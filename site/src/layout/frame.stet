@@ -10,6 +10,12 @@ pub data Stretch { from: F64, to: F64 }
 
 pub fn Stretch.of(span: Span) -> Stretch { Stretch { from: F64(span.start), to: F64(span.end) } }
 
+// The span with a little room on each side.
+pub fn Stretch.around(span: Span) -> Stretch {
+  margin = F64(span.size() / 16)
+  Stretch { from: F64(span.start) - margin, to: F64(span.end) + margin }
+}
+
 // `left` and `size` are in the axis's units, and `width` is in pixels.
 pub type Frame { axis: Frozen<Axis>, left: F64, pub readonly size: F64, pub readonly width: F64 }
 

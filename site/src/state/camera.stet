@@ -1,22 +1,28 @@
 // Which part of the chromosome is in view, and whether its gaps are shrunk.
 import ../genetics/invent { moth }
-import ../genetics/span { Span }
+import ../genetics/span { Position, Span }
+import ../layout/flight { partway }
 import ../layout/frame { Frame, Stretch }
 import ../layout/shrink { find_folds, shrink }
+import ./timer { Timer }
 
 pub const folds = find_folds(moth.genes.flat_map(gene => gene.exon_spans()))
 
 // How much the track shows, from far to near.
 pub type Detail = density | genes | triplets | letters
 
-var stretch = Stretch { from: 297_000.0, to: 301_500.0 }
-var shrunk_by = 0.0
+const reading_pixels = 22.0
+
+var stretch = Stretch.around(moth.genes[14].extent())
+pub var is_shrunk = false
+var shrunk_by = 0.0  // This slides between 0 and 1 after the switch is flipped.
 var window_width = Window.size().0
 
 live axis = Frozen.of(shrink(folds, @shrunk_by))
 pub live width = F64(max(@window_width, 240))
 pub live frame = Frame(@axis, @stretch, @width)
 pub live visible = @frame.visible()
+pub live middle = @frame.position_at(@width / 2.0)
 pub live detail = detail_for(@visible, @frame.letter_pixels())
 
 fn detail_for(shown: Span, letter_pixels: F64) -> Detail {
@@ -32,4 +38,41 @@ task follow_window {
   }
 }
 
-pub fn jump_to(target: Frame) { @stretch = target.stretch() }
+pub fn jump_to(target: Stretch) {
+  fly_to.stop()
+  @stretch = target
+}
+
+pub action fly_to(target: Stretch, milliseconds: F64 = 800.0) {
+  restart if running
+
+  start = copy @stretch
+  timer = await Timer.start(milliseconds)
+  while await timer.next() is some(progress) {
+    @stretch =
+      partway(Frame(@axis, start, @width), Frame(@axis, target, @width), progress).stretch()
+  }
+
+  @stretch = target
+}
+
+pub fn zoom_by(scale: F64) { fly_to(@frame.zoomed(scale).stretch(), milliseconds: 250.0) }
+
+// A letter in a shrunk gap can't be seen at any zoom, so going to one opens the gaps again.
+pub fn show_letter(position: Position) {
+  if folds.any(fold => fold.has(position)) { shrink_gaps(false) }
+  settled = Frozen.of(shrink(folds, if @is_shrunk { 1.0 } else { 0.0 }))
+  fly_to(Frame(settled, @stretch, @width).around(position, reading_pixels).stretch())
+}
+
+pub action shrink_gaps(is_on: Bool) {
+  restart if running
+
+  @is_shrunk = is_on
+  (from, to) = (copy @shrunk_by, if is_on { 1.0 } else { 0.0 })
+  if from == to { return }
+  timer = await Timer.start(600.0)
+  while await timer.next() is some(progress) { @shrunk_by = from + (to - from) * progress }
+
+  @shrunk_by = to
+}

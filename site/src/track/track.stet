@@ -11,7 +11,7 @@ var pointers = gestures.Pointers.new()
 fn units_per_pixel(event: PointerEvent) -> F64 { camera.width / max(event.width, 1.0) }
 
 fn follow(motion: gestures.Motion, scale: F64) {
-  camera.jump_to(camera.frame.moved(motion.x * scale, motion.dx * scale, motion.scale))
+  camera.jump_to(camera.frame.moved(motion.x * scale, motion.dx * scale, motion.scale).stretch())
 }
 
 fn move(event: PointerEvent) {
