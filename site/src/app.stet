@@ -1,3 +1,4 @@
+import ./state/address
 import ./toolbar { Toolbar }
 import ./track/track { Track }
 
@@ -10,5 +11,6 @@ view Page() {
     </header>
     <Toolbar/>
     <Track/>
+    <address.Keeper/>
   </main>
 }

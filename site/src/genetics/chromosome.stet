@@ -36,6 +36,10 @@ pub fn Chromosome.gene_at(self, position: Int) -> read Gene? {
   @genes.first_where(gene => gene.extent().has(position))
 }
 
+pub fn Chromosome.gene_named(self, name: Str) -> read Gene {
+  @genes.first_where(gene => gene.name == name) else panic("no gene has that name")
+}
+
 pub fn Chromosome.nearest_gene(self, position: Int) -> read Gene {
   @genes.min_by(gene => max(gene.extent().start - position, position - gene.extent().last()))
     else panic("there are no genes")

@@ -13,6 +13,19 @@ pub data Span { start: Edge, end: Edge } where start < end
 
 pub fn Span.at(position: Position) -> Span { Span { start: position, end: position + 1 } }
 
+// Reads a position as a person would write it, with or without commas.
+pub fn read_position(text: Str) -> Position? {
+  Position.of(try text.trim().replace(",", "").parse_digits(10))
+}
+
+// Reads "first-last", which is also the form of a label.
+pub fn Span.read(text: Str) -> Span? {
+  plain = text.replace("–", "-")
+  (before, after) = plain.cut('-')
+  (a, b) = (try read_position(before), try read_position(try after))
+  Span { start: min(a, b), end: max(a, b) + 1 }
+}
+
 pub fn Span.label(self) -> Text { "{@start.with_commas()} – {@last().with_commas()}" }
 
 pub fn Span.size(self) -> Int { @end - @start }

@@ -13,7 +13,7 @@ pub type Detail = density | genes | triplets | letters
 
 const reading_pixels = 22.0
 
-var stretch = Stretch.around(moth.genes[14].extent())
+var stretch = Stretch.around(moth.gene_named("GLOW6").extent())
 pub var is_shrunk = false
 var shrunk_by = 0.0  // This slides between 0 and 1 after the switch is flipped.
 var window_width = Window.size().0

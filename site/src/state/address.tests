@@ -1,0 +1,22 @@
+import test_tabs { open_tab }
+import ../helpers { click, location }
+
+with test_tabs
+
+test "a reload comes back to the same view" {
+  tab = open_tab("/?view=1001-2000")
+  click(tab, "Zoom in")
+  click(tab, "Zoom out")
+  expect location(tab) == "1,001 – 2,000"
+  click(tab, "Gene")
+  click(tab, "Shrink gaps")
+  tab.reload()
+  expect location(tab) == "29,679 – 35,471" and tab.is_checked("Shrink gaps")
+}
+
+test "a damaged address opens the usual view" {
+  tab = open_tab(
+    each("/?view=0-5", "/?view=1-2400001", "/?view=7&gaps=x", "/?view=1-99999999999999999999")
+  )
+  expect location(tab) == "1,842,256 – 1,851,196"
+}
