@@ -13,7 +13,7 @@
   --lantern: light-dark(#f2b01e, #ffd166);
 }
 
-body { background: var(--paper); }
+html, body { background: var(--paper); }
 
 /* Strands and letters each set a tone, which the track and the panels both draw with. */
 .forward { --tone: light-dark(#0f766e, #4fd1c0); }

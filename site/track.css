@@ -32,3 +32,28 @@
   rect { fill: color-mix(in srgb, var(--tone) 36%, var(--sheet)); stroke: var(--sheet); }
   text { fill: var(--foreground); font: 600 13px var(--font-letters); }
 }
+
+#hatching path { stroke: var(--rule); stroke-width: 1.2; opacity: 0.7; }
+.folds { fill: url(#hatching); }
+
+.lane {
+  .name { fill: var(--tone); font-weight: 600; text-anchor: start; }
+  .exon { fill: color-mix(in srgb, var(--tone) 50%, var(--sheet)); }
+  .coding { fill: var(--tone); }
+}
+
+.gap {
+  path { fill: none; stroke: var(--tone); stroke-width: 1.2; opacity: 0.7; }
+  text { fill: var(--muted-foreground); font-size: 10.5px; }
+}
+
+.triplet {
+  rect { fill: color-mix(in srgb, var(--tone) 16%, var(--sheet)); stroke: var(--sheet); }
+  text { fill: var(--foreground); font-size: 11.5px; }
+
+  &.even rect { fill: color-mix(in srgb, var(--tone) 30%, var(--sheet)); }
+  &.parted rect { fill: color-mix(in srgb, var(--lantern) 42%, var(--sheet)); }
+  &.first rect { fill: var(--tone); }
+  &.last rect { fill: var(--foreground); }
+  &:is(.first, .last) text { fill: var(--sheet); font-weight: 600; }
+}

@@ -19,3 +19,11 @@ pub fn click(tab: BrowserTab, target: Str) {
   tab.click(target)
   wait(1.5s)
 }
+
+// The left edge and the width of a box in one of the pictures, to the nearest pixel.
+pub fn extent_of(tab: BrowserTab, selector: Str) -> List<F64> {
+  ["x", "width"].map(name => {
+    number = tab.attribute(css(selector), name)?.to_float() else panic("that isn't a box")
+    number.round()
+  })
+}

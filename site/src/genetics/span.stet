@@ -13,6 +13,11 @@ pub data Span { start: Edge, end: Edge } where start < end
 
 pub fn Span.at(position: Position) -> Span { Span { start: position, end: position + 1 } }
 
+// The two letters, in either order, and those between them.
+pub fn Span.between(a: Position, b: Position) -> Span {
+  Span { start: min(a, b), end: max(a, b) + 1 }
+}
+
 // Reads a position as a person would write it, with or without commas.
 pub fn read_position(text: Str) -> Position? {
   Position.of(try text.trim().replace(",", "").parse_digits(10))
@@ -22,8 +27,7 @@ pub fn read_position(text: Str) -> Position? {
 pub fn Span.read(text: Str) -> Span? {
   plain = text.replace("–", "-")
   (before, after) = plain.cut('-')
-  (a, b) = (try read_position(before), try read_position(try after))
-  Span { start: min(a, b), end: max(a, b) + 1 }
+  Span.between(try read_position(before), try read_position(try after))
 }
 
 pub fn Span.label(self) -> Text { "{@start.with_commas()} – {@last().with_commas()}" }
@@ -35,6 +39,14 @@ pub fn Span.last(self) -> Int { @end - 1 }
 pub fn Span.has(self, position: Int) -> Bool { @start <= position < @end }
 
 pub fn Span.overlaps(self, other: Span) -> Bool { @start < other.end and other.start < @end }
+
+pub fn Span.within(self, other: Span) -> Span? {
+  if @overlaps(other) {
+    Span { start: max(@start, other.start), end: min(@end, other.end) }
+  } else {
+    none
+  }
+}
 
 // Whether the spans go from left to right, with a gap after each.
 pub fn are_in_order(spans: [Span]) -> Bool {

@@ -4,6 +4,7 @@ import ./bases { Base, Strand }
 import ./code { Amino, amino_at, decode, translate }
 import ./dna { Dna }
 import ./exons { Exons, keeps_order }
+import ./span { Span }
 
 pub type Version {
   pub readonly name: Text,
@@ -80,6 +81,16 @@ pub fn triplet_of(coding: Int) -> Int { (coding + 2) / 3 }
 // Where a triplet's letters are on the chromosome, in the order that they're read.
 pub fn Version.triplet_positions(self, number: Int) -> [Int; 3] {
   [@to_chromosome(3 * number - 2), @to_chromosome(3 * number - 1), @to_chromosome(3 * number)]
+}
+
+pub fn Version.is_split(self, number: Int) -> Bool {
+  [first, _, third] = @triplet_positions(number)
+  (third - first).abs() != 2
+}
+
+// From the start to the stop, with the gaps between.
+pub fn Version.coding_extent(self) -> Span {
+  Span.between(@to_chromosome(1), @to_chromosome(@coding_size))
 }
 
 // What a triplet stands for, going by its three letters on the chromosome.

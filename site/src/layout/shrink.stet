@@ -32,5 +32,5 @@ pub fn shrink(folds: [Span], amount: F64) -> Axis {
   axis
 }
 
-// A shrunk fold takes the room of 40 letters, and one more for each 200 that it has.
-fn narrowest(fold: Span) -> Width { full_width * 40 / fold.size() + full_width / 200 }
+// A shrunk fold takes the room of 16 letters, and one more for each 200 that it has.
+fn narrowest(fold: Span) -> Width { full_width * 16 / fold.size() + full_width / 200 }

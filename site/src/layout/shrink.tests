@@ -10,7 +10,7 @@ test "a long gap shrinks between its margins, and a short one is left alone" {
   folds = find_folds(exons)
   expect folds == [Span { start: 129, end: 2129 }]
   expect shrink(folds, 0.0).place_of(2137) == 2136 * full_width
-  expect shrink(folds, 1.0).place_of(2137) == (128 + 50 + 8) * full_width
+  expect shrink(folds, 1.0).place_of(2137) == (128 + 26 + 8) * full_width
 }
 
 test "no exon or splice signal ever shrinks" {

@@ -15,7 +15,7 @@ const reading_pixels = 22.0
 
 var stretch = Stretch.around(moth.gene_named("GLOW6").extent())
 pub var is_shrunk = false
-var shrunk_by = 0.0  // This slides between 0 and 1 after the switch is flipped.
+pub var shrunk_by = 0.0  // This slides between 0 and 1 after the switch is flipped.
 var window_width = Window.size().0
 
 live axis = Frozen.of(shrink(folds, @shrunk_by))
@@ -24,6 +24,14 @@ pub live frame = Frame(@axis, @stretch, @width)
 pub live visible = @frame.visible()
 pub live middle = @frame.position_at(@width / 2.0)
 pub live detail = detail_for(@visible, @frame.letter_pixels())
+
+pub live letters: List<Position> = if @detail is :triplets | :letters {
+  @frame.full_letters()
+} else {
+  []
+}
+
+pub live genes = moth.genes.filter(gene => gene.extent().overlaps(@visible))
 
 fn detail_for(shown: Span, letter_pixels: F64) -> Detail {
   if letter_pixels >= 10.0 { return :letters }

@@ -22,8 +22,8 @@ pub view Strands() {
 view GeneArrows(strand: Strand) {
   top = strand_top(strand)
 
-  for gene in moth.genes {
-    if gene.strand() != strand or not gene.extent().overlaps(camera.visible) { continue }
+  for gene in camera.genes {
+    if gene.strand() != strand { continue }
     place = across(camera.frame, gene.extent())
     <g class="gene">
       <path d={place.arrow(strand, top, strand_height)}/>
@@ -36,10 +36,8 @@ view GeneArrows(strand: Strand) {
 
 // Letters that are too small to read are just their colors.
 view Stripes(strand: Strand) {
-  positions = camera.frame.full_letters()
-
   for base in Base.all {
-    boxes = positions
+    boxes = camera.letters
       .filter(position => moth.dna.letter(strand, position) == base)
       .map(
         position => across(camera.frame, Span.at(position)).box(strand_top(strand), strand_height)
@@ -51,7 +49,7 @@ view Stripes(strand: Strand) {
 view Letters(strand: Strand) {
   top = strand_top(strand)
 
-  for position in camera.frame.full_letters() {
+  for position in camera.letters {
     base = moth.dna.letter(strand, position)
     place = across(camera.frame, Span.at(position))
     <g class="letter base-{base.name}">

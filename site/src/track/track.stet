@@ -2,7 +2,8 @@
 import extra/gestures
 import ../layout/ruler { marks }
 import ../state/camera
-import ./shapes { ruler_bottom, track_height }
+import ./lanes { Lanes }
+import ./shapes { Bar, across, band_top, ruler_bottom, track_height }
 import ./strands { Strands }
 
 var pointers = gestures.Pointers.new()
@@ -39,6 +40,10 @@ pub view Track() {
     on.pointercancel={@pointers.cancel(event)}
     on.wheel.prevent={turn_wheel(event)}
   >
+    if camera.detail != :density {
+      <Folds/>
+      <Lanes/>
+    }
     <Ruler/>
     <Strands/>
   </svg>
@@ -61,4 +66,24 @@ view Ruler() {
       }
     }
   </g>
+}
+
+// Hatching shows where the drawing isn't to scale.
+view Folds() {
+  <pattern
+    id="hatching"
+    width="7"
+    height="7"
+    patternUnits="userSpaceOnUse"
+    patternTransform="rotate(45)"
+  >
+    <path d="M1 0v7"/>
+  </pattern>
+  if camera.shrunk_by > 0.0 {
+    <g class="folds" opacity={camera.shrunk_by}>
+      for fold in camera.folds.filter(other => other.overlaps(camera.visible)) key fold.start {
+        <Bar place={across(camera.frame, fold)} top={ruler_bottom} tall={band_top - ruler_bottom}/>
+      }
+    </g>
+  }
 }
