@@ -57,3 +57,28 @@
   &.last rect { fill: var(--foreground); }
   &:is(.first, .last) text { fill: var(--sheet); font-weight: 600; }
 }
+
+.caption { fill: var(--muted-foreground); text-anchor: start; }
+.landmark { fill: var(--muted-foreground); }
+
+.bin {
+  rect { fill: var(--lantern); stroke: var(--sheet); stroke-width: 2; }
+  text { fill: var(--muted-foreground); }
+}
+
+.joined {
+  path { fill: var(--tone); opacity: 0.12; }
+  rect { fill: var(--tone); stroke: var(--sheet); }
+  text { fill: var(--sheet); font-size: 11px; font-weight: 600; }
+}
+
+#overview {
+  display: block;
+  width: 100%;
+  cursor: ew-resize;
+  touch-action: pan-y;
+
+  .bands { fill: var(--lantern); clip-path: url(#arms); shape-rendering: crispEdges; }
+  .outline { fill: none; stroke: var(--muted-foreground); }
+  .marker { fill: none; stroke: var(--foreground); stroke-width: 2; }
+}

@@ -1,3 +1,4 @@
+import ./overview { Overview }
 import ./state/address
 import ./toolbar { Toolbar }
 import ./track/track { Track }
@@ -9,6 +10,7 @@ view Page() {
         <h1>"Gene Track Browser"</h1><p>"Chromosome 7 of the lantern moth, an invented animal"</p>
       </hgroup>
     </header>
+    <Overview/>
     <Toolbar/>
     <Track/>
     <address.Keeper/>

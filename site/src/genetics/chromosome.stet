@@ -13,6 +13,10 @@ pub fn Gene.extent(self) -> Span { @versions[0].exons.extent() }
 
 pub fn Gene.exon_spans(self) -> [Span] { @versions[0].exons.spans }
 
+pub fn Gene.distance_to(self, position: Int) -> Int {
+  (position.clamp(@extent().start, @extent().last()) - position).abs()
+}
+
 // Exons are numbered from 1 in the direction of reading, and keep their numbers in every version.
 pub fn Gene.exon_number(self, position: Int) -> Int? {
   index = try @exon_spans().find_where(exon => exon.has(position))
@@ -41,8 +45,7 @@ pub fn Chromosome.gene_named(self, name: Str) -> read Gene {
 }
 
 pub fn Chromosome.nearest_gene(self, position: Int) -> read Gene {
-  @genes.min_by(gene => max(gene.extent().start - position, position - gene.extent().last()))
-    else panic("there are no genes")
+  @genes.min_by(gene => gene.distance_to(position)) else panic("there are no genes")
 }
 
 // The number of genes whose left end is in the span, so that no gene counts in two neighbors.

@@ -32,6 +32,7 @@ pub live letters: List<Position> = if @detail is :triplets | :letters {
 }
 
 pub live genes = moth.genes.filter(gene => gene.extent().overlaps(@visible))
+pub live main_gene = @genes.min_by(gene => gene.distance_to(@middle))
 
 fn detail_for(shown: Span, letter_pixels: F64) -> Detail {
   if letter_pixels >= 10.0 { return :letters }
@@ -45,6 +46,9 @@ task follow_window {
     @window_width = Window.size().0
   }
 }
+
+// A scroll bar makes a picture a little narrower than the window, which its units go by.
+pub fn units_per_pixel(event: PointerEvent) -> F64 { @width / max(event.width, 1.0) }
 
 pub fn jump_to(target: Stretch) {
   fly_to.stop()

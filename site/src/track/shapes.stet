@@ -53,3 +53,7 @@ pub fn Across.arrow(self, strand: Strand, top: F64, height: F64) -> Text {
 pub view Bar(place: Across, top: F64, tall: F64, ...rect) {
   <rect x={place.left} y={top} width={place.width()} height={tall} .../>
 }
+
+pub view Caption(top: F64, children: view()) {
+  <text class="caption" x="12" y={top + 15.0}>children()</text>
+}

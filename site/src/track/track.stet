@@ -2,28 +2,27 @@
 import extra/gestures
 import ../layout/ruler { marks }
 import ../state/camera
+import ./density { Density }
+import ./joined { Joined }
 import ./lanes { Lanes }
 import ./shapes { Bar, across, band_top, ruler_bottom, track_height }
 import ./strands { Strands }
 
 var pointers = gestures.Pointers.new()
 
-// A scroll bar makes the picture a little narrower than the window, which its units go by.
-fn units_per_pixel(event: PointerEvent) -> F64 { camera.width / max(event.width, 1.0) }
-
 fn follow(motion: gestures.Motion, scale: F64) {
   camera.jump_to(camera.frame.moved(motion.x * scale, motion.dx * scale, motion.scale).stretch())
 }
 
 fn move(event: PointerEvent) {
-  if @pointers.move(event) is some(motion) { follow(motion, units_per_pixel(event)) }
+  if @pointers.move(event) is some(motion) { follow(motion, camera.units_per_pixel(event)) }
 }
 
 // A wheel zooms, and a sideways swipe on a trackpad moves along.
 fn turn_wheel(event: PointerEvent) {
   follow(
     gestures.wheel(event, always_zooms: event.dy.abs() >= event.dx.abs()),
-    units_per_pixel(event),
+    camera.units_per_pixel(event),
   )
 }
 
@@ -40,8 +39,11 @@ pub view Track() {
     on.pointercancel={@pointers.cancel(event)}
     on.wheel.prevent={turn_wheel(event)}
   >
-    if camera.detail != :density {
+    if camera.detail == :density {
+      <Density/>
+    } else {
       <Folds/>
+      if camera.detail == :genes and camera.main_gene is some(gene) { <Joined gene={gene}/> }
       <Lanes/>
     }
     <Ruler/>
