@@ -61,13 +61,17 @@ pub fn Change.triplet(self, dna: Dna, version: Version, number: Int) -> List<Bas
   version.triplet_positions(number).map(position => @letter(dna, version.strand(), position))
 }
 
+pub fn Change.amino(self, dna: Dna, version: Version, number: Int) -> Amino {
+  amino_at(@triplet(dna, version, number), 0)
+}
+
 // This gives the verdict that comparing whole proteins does, but mostly reads just one triplet. So
 // it's quick enough to try every change to every letter on the screen.
 pub fn Change.quick_verdict(self, dna: Dna, version: Version) -> Verdict {
   match version.role_of(@position) {
     :coding(coding) => {
       number = triplet_of(coding)
-      amino = amino_at(@triplet(dna, version, number), 0)
+      amino = @amino(dna, version, number)
       if amino == version.amino(dna, number) { return :unchanged }
       if amino == :stop or number == 1 { :cut_short } else { :altered }
     }
@@ -95,6 +99,6 @@ pub proof fn changed_triplet_is_read_as_one(
 ) {
   require version.exons.has(change.position) and 1 <= number <= version.coding_size / 3
   claim if change.protein(dna, version).get(number - 1) is some(amino) {
-    amino == amino_at(change.triplet(dna, version, number), 0)
+    amino == change.amino(dna, version, number)
   }
 }

@@ -1,0 +1,76 @@
+// What a change does to one version, in a form for a student to read.
+import ./change { Change, Verdict, compare }
+import ./chromosome { Gene }
+import ./code { Amino }
+import ./dna { Dna }
+import ./version { Version, triplet_of }
+
+pub data Report { before: List<Amino>, after: List<Amino>, verdict: Verdict }
+
+pub fn Report.new(dna: Dna, version: Version, change: Change?) -> Report {
+  before = version.protein(dna)
+  after = change?.protein(dna, version) else before
+  Report { verdict: compare(before, after), before, after }
+}
+
+// The indexes in the changed protein at which its new amino acids begin and end.
+pub fn Report.new_part(self) -> (Int, Int) {
+  shared = min(@before.size, @after.size)
+  var head = 0, tail = 0
+  while head < shared and @before[head] == @after[head] { head += 1 }
+
+  // A protein that's cut short has lost its old ending, so any match there is by chance.
+  if @verdict == :cut_short { return (head, @after.size) }
+  while head + tail < shared
+      and @before[@before.size - 1 - tail] == @after[@after.size - 1 - tail] {
+    tail += 1
+  }
+
+  (head, @after.size - tail)
+}
+
+pub fn Report.length(self) -> Text {
+  if @after.size < @before.size { return "{@after.size} of {@before.size} amino acids" }
+  if @after.size > @before.size { return "{@after.size} amino acids, up from {@before.size}" }
+  "{@before.size} amino acids"
+}
+
+pub fn describe_place(gene: Gene, version: Version, position: Int) -> Text {
+  match (version.role_of(position), gene.exon_number(position)) {
+    (:coding(coding), some(exon)) => "Exon {exon} · c.{coding} · triplet {triplet_of(coding)}"
+    (:before_start, some(exon)) => "Exon {exon} · before the start"
+    (:after_stop, some(exon)) => "Exon {exon} · after the stop"
+    (_, some(exon)) => "Exon {exon}, which this version leaves out"
+    (:splice_signal(_), _) => "A splice signal, which marks the edge of a gap"
+    (:in_gap, _) => "A gap between exons"
+    else => "Outside this version"
+  }
+}
+
+// Why the protein comes out as it does. It begins with the textbook's word for that.
+pub fn explain(dna: Dna, version: Version, change: Change) -> Text {
+  match version.role_of(change.position) {
+    :outside => "Outside: this version doesn't reach the letter."
+    :in_gap => "Intronic: the letter is cut out with the rest of its gap."
+    :before_start | :after_stop => "Untranslated: the letter is in the message, but isn't read."
+    :splice_signal(gap) => {
+      size = version.exons.gaps()[gap].size()
+      "Splice site lost: the gap's {size.with_commas()} letters stay in the message."
+    }
+    :coding(coding) => {
+      number = triplet_of(coding)
+      explain_triplet(number, version.amino(dna, number), change.amino(dna, version, number))
+    }
+  }
+}
+
+fn explain_triplet(number: Int, was: Amino, now: Amino) -> Text {
+  match (was, now) {
+    (:stop, :stop) => "Silent: the triplet still means stop."
+    _ if was == now => "Silent: the triplet still means {was.title.lower_ascii()}."
+    _ if number == 1 => "Start lost: without ATG, the protein isn't begun."
+    (_, :stop) => "Nonsense: reading stops early, at triplet {number}."
+    (:stop, _) => "Stop lost: reading runs on past the usual end."
+    else => "Missense: {was.title.lower_ascii()} {number} becomes {now.title.lower_ascii()}."
+  }
+}
