@@ -11,6 +11,8 @@
   --sheet: light-dark(#fffefb, #1a1e27);
   --rule: light-dark(#ddd7ca, #333a48);
   --lantern: light-dark(#f2b01e, #ffd166);
+  --altered: light-dark(#a85f00, #f5b544);
+  --cut-short: light-dark(#c0262d, #ff8078);
 }
 
 html, body { background: var(--paper); }
@@ -33,4 +35,17 @@ html, body { background: var(--paper); }
   hgroup { display: flex; flex: 1 1 auto; flex-wrap: wrap; align-items: baseline; gap: 0 14px; }
   h1 { font-size: 1.5rem; }
   p { margin: 0; }
+}
+
+.bench { padding: 8px var(--gutter) 16px; }
+
+.unchanged { --verdict: light-dark(#55677d, #9fb0c6); }
+.altered { --verdict: var(--altered); }
+.cut_short { --verdict: var(--cut-short); }
+
+.verdict {
+  padding: 2px 12px;
+  border-radius: 999px;
+  background: var(--verdict);
+  color: var(--sheet);
 }

@@ -40,6 +40,7 @@
   .name { fill: var(--tone); font-weight: 600; text-anchor: start; }
   .exon { fill: color-mix(in srgb, var(--tone) 50%, var(--sheet)); }
   .coding { fill: var(--tone); }
+  .coding.tiled { fill: var(--sheet); }
 }
 
 .gap {
@@ -55,7 +56,10 @@
   &.parted rect { fill: color-mix(in srgb, var(--lantern) 42%, var(--sheet)); }
   &.first rect { fill: var(--tone); }
   &.last rect { fill: var(--foreground); }
-  &:is(.first, .last) text { fill: var(--sheet); font-weight: 600; }
+  &.swapped rect { fill: var(--altered); }
+  &.swapped.last rect { fill: var(--cut-short); }
+  &.unread { opacity: 0.3; }
+  &:is(.first, .last, .swapped) text { fill: var(--sheet); font-weight: 600; }
 }
 
 .caption { fill: var(--muted-foreground); text-anchor: start; }
@@ -81,4 +85,10 @@
   .bands { fill: var(--lantern); clip-path: url(#arms); shape-rendering: crispEdges; }
   .outline { fill: none; stroke: var(--muted-foreground); }
   .marker { fill: none; stroke: var(--foreground); stroke-width: 2; }
+}
+
+.chosen-letter {
+  .beam { fill: var(--foreground); opacity: 0.09; }
+  .beam.thin { opacity: 0.8; }
+  .ring { fill: none; stroke: var(--foreground); stroke-width: 2; }
 }

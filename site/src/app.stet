@@ -1,5 +1,7 @@
 import ./overview { Overview }
+import ./panels/editor { Editor }
 import ./state/address
+import ./state/choice
 import ./toolbar { Toolbar }
 import ./track/track { Track }
 
@@ -13,6 +15,9 @@ view Page() {
     <Overview/>
     <Toolbar/>
     <Track/>
+    <div class="bench">
+      if choice.letter is some(letter) { <Editor letter={letter}/> }
+    </div>
     <address.Keeper/>
   </main>
 }

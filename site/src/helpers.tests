@@ -27,3 +27,11 @@ pub fn extent_of(tab: BrowserTab, selector: Str) -> List<F64> {
     number.round()
   })
 }
+
+// The forward strand is at a height of 50, the reverse strand at 75, and the lanes below them.
+pub fn tap_track(tab: BrowserTab, x: F64, y: F64 = 150.0) {
+  tab.point_at(track, x, y)
+  tab.pointer_down()
+  tab.pointer_up()
+  wait(1.5s)
+}

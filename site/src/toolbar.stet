@@ -13,7 +13,7 @@ table Level  | label: Str {
 
 live level: Level = match camera.detail {
   :density => :chromosome
-  :genes => if camera.visible.size() > 25_000 { :region } else { :gene }
+  :genes => if camera.is_far { :region } else { :gene }
   :triplets | :letters => :letters
 }
 

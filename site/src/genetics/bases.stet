@@ -18,9 +18,9 @@ pub table partner(base: Base) -> Base {
 claim every base: Base { partner(base) != base and partner(partner(base)) == base }
 
 // The forward strand is read toward higher positions, and the reverse strand toward lower ones.
-pub table Strand | arrow: Str | step: Int {
-  forward        | "→"        | 1
-  reverse        | "←"        | -1
+pub table Strand | arrow: Str | step: Int | way: Str {
+  forward        | "→"        | 1         | "left to right"
+  reverse        | "←"        | -1        | "right to left"
 }
 
 // What this strand has where the forward strand has `base`. It also converts the other way.

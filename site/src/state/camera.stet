@@ -31,6 +31,8 @@ pub live letters: List<Position> = if @detail is :triplets | :letters {
   []
 }
 
+// That's more than any one gene.
+pub live is_far = @letters.is_empty() and @visible.size() > 25_000
 pub live genes = moth.genes.filter(gene => gene.extent().overlaps(@visible))
 pub live main_gene = @genes.min_by(gene => gene.distance_to(@middle))
 

@@ -1,9 +1,11 @@
 // Each version of a gene has a lane, where its exons are boxes on a line.
 import ../genetics/invent { moth }
+import ../genetics/report { Report }
 import ../genetics/span { Span }
 import ../genetics/version { Version }
 import ../layout/tiles { Tile, tiles }
 import ../state/camera
+import ../state/choice
 import ./shapes { Across, Bar, across, lane_height, lanes_top }
 
 // These are measured from the top of a lane.
@@ -24,7 +26,17 @@ pub view Lanes() {
   }
 }
 
+// How many of the usual triplets are still read, counting the stop.
+fn triplets_read(version: Version) -> Int {
+  change = choice.change else return version.coding_size / 3
+  if change.quick_verdict(moth.dna, version) != :cut_short { return version.coding_size / 3 }
+  (kept, _) = Report(moth.dna, version, change).new_part()
+  if version.exons.has(change.position) { kept + 1 } else { kept }
+}
+
 view Lane(version: Version) {
+  live read_count = triplets_read(version)
+
   whole = across(camera.frame, version.exons.extent())
   room = Across { left: max(whole.left, 12.0), right: min(whole.right, camera.width) }
   arrow = version.strand().arrow
@@ -42,7 +54,7 @@ view Lane(version: Version) {
     if exon.overlaps(camera.visible) { <Exon exon={exon} coding={version.coding_extent()}/> }
   }
   for tile in tiles(version, camera.letters) key tile.span.start {
-    <Triplet version={version} tile={tile}/>
+    <Triplet version={version} tile={tile} is_read={tile.number <= @read_count}/>
   }
 }
 
@@ -64,20 +76,30 @@ view Gap(gap: Span, step: F64) {
 // The part that codes for the protein is taller. Close up, its triplets take its place.
 view Exon(exon: Span, coding: Span) {
   <Bar class="exon" place={across(camera.frame, exon)} top={line_y - 5.0} tall={10.0}/>
-  if exon.within(coding) is some(part) and camera.letters.is_empty() {
-    <Bar class="coding" place={across(camera.frame, part)} top={box_top} tall={box_height} rx="2"/>
+  if exon.within(coding) is some(part) {
+    <Bar
+      class="coding"
+      class.tiled={not camera.letters.is_empty()}
+      place={across(camera.frame, part)}
+      top={box_top}
+      tall={box_height}
+      rx="2"
+    />
   }
 }
 
-view Triplet(version: Version, tile: Tile) {
-  live amino = version.amino(moth.dna, tile.number)
+view Triplet(version: Version, tile: Tile, is_read: Bool) {
+  live usual = version.amino(moth.dna, tile.number)
+  live amino = choice.change?.amino(moth.dna, version, tile.number) else @usual
 
   place = across(camera.frame, tile.span)
 
   <g
     class="triplet"
     class.even={tile.number % 2 == 0}
-    class.first={tile.number == 1}
+    class.first={tile.number == 1 and @amino == :met}
+    class.swapped={@amino != @usual}
+    class.unread={not is_read}
     class.last={@amino == :stop}
     class.parted={version.is_split(tile.number)}
   >

@@ -1,8 +1,8 @@
 // The two strands. From afar they carry the genes as arrows, and close up they show their letters.
 import ../genetics/bases { Base, Strand }
-import ../genetics/invent { moth }
 import ../genetics/span { Span }
 import ../state/camera
+import ../state/choice
 import ./shapes { Bar, across, strand_height, strand_top }
 
 pub view Strands() {
@@ -38,7 +38,7 @@ view GeneArrows(strand: Strand) {
 view Stripes(strand: Strand) {
   for base in Base.all {
     boxes = camera.letters
-      .filter(position => moth.dna.letter(strand, position) == base)
+      .filter(position => choice.base_at(strand, position) == base)
       .map(
         position => across(camera.frame, Span.at(position)).box(strand_top(strand), strand_height)
       )
@@ -50,7 +50,7 @@ view Letters(strand: Strand) {
   top = strand_top(strand)
 
   for position in camera.letters {
-    base = moth.dna.letter(strand, position)
+    base = choice.base_at(strand, position)
     place = across(camera.frame, Span.at(position))
     <g class="letter base-{base.name}">
       <Bar place={place} top={top} tall={strand_height} rx="4"/>

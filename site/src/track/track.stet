@@ -1,11 +1,16 @@
 // The main picture, and the gestures that move it.
 import extra/gestures
+import ../genetics/bases { Strand }
+import ../genetics/invent { moth }
+import ../genetics/span { Span }
+import ../layout/frame { Stretch }
 import ../layout/ruler { marks }
 import ../state/camera
+import ../state/choice
 import ./density { Density }
 import ./joined { Joined }
 import ./lanes { Lanes }
-import ./shapes { Bar, across, band_top, ruler_bottom, track_height }
+import ./shapes { Bar, across, band_top, ruler_bottom, strand_height, strand_top, track_height }
 import ./strands { Strands }
 
 var pointers = gestures.Pointers.new()
@@ -16,6 +21,28 @@ fn follow(motion: gestures.Motion, scale: F64) {
 
 fn move(event: PointerEvent) {
   if @pointers.move(event) is some(motion) { follow(motion, camera.units_per_pixel(event)) }
+}
+
+fn lift(event: PointerEvent) {
+  scale = camera.units_per_pixel(event)
+  if @pointers.lift(event) { tap(event.x * scale, event.y * scale) }
+}
+
+// From afar a tap goes to the nearest gene, and from closer it chooses a letter.
+fn tap(x: F64, y: F64) {
+  // The second half of a double click would land on whatever is flying past.
+  if camera.fly_to.running { return }
+  position = camera.frame.position_at(x)
+  if camera.is_far {
+    camera.fly_to(Stretch.around(moth.nearest_gene(position).extent()))
+    return
+  }
+
+  choice.choose(
+    position,
+    strand: Strand.all.first_where(strand => 0.0 <= y - strand_top(strand) <= strand_height),
+  )
+  if camera.detail != :letters or camera.frame.is_shrunk(position) { camera.show_letter(position) }
 }
 
 // A wheel zooms, and a sideways swipe on a trackpad moves along.
@@ -35,7 +62,7 @@ pub view Track() {
     tabindex="0"
     on.pointerdown={if event.button == 0 { @pointers.press(event) }}
     on.pointermove={move(event)}
-    on.pointerup={@pointers.lift(event)}
+    on.pointerup={lift(event)}
     on.pointercancel={@pointers.cancel(event)}
     on.wheel.prevent={turn_wheel(event)}
   >
@@ -48,6 +75,7 @@ pub view Track() {
     }
     <Ruler/>
     <Strands/>
+    if choice.letter is some(letter) { <ChosenLetter letter={letter}/> }
   </svg>
 }
 
@@ -88,4 +116,19 @@ view Folds() {
       }
     </g>
   }
+}
+
+view ChosenLetter(letter: choice.Letter) {
+  place = across(camera.frame, Span.at(letter.position))
+
+  <g class="chosen-letter">
+    <Bar
+      class="beam"
+      class.thin={place.width() < 3.0}
+      place={place}
+      top={ruler_bottom}
+      tall={band_top - ruler_bottom}
+    />
+    <Bar class="ring" place={place} top={strand_top(letter.strand)} tall={strand_height} rx="4"/>
+  </g>
 }

@@ -1,0 +1,29 @@
+.editor { display: grid; grid-template-columns: 17rem 1fr; gap: 14px 20px; }
+.outcomes { display: grid; grid-template-columns: repeat(auto-fit, minmax(16rem, 1fr)); gap: 12px; }
+.picker { display: grid; align-content: start; gap: 10px; }
+
+header { display: flex; align-items: center; justify-content: space-between; }
+h2 { font: 600 1.05rem var(--font-sans); }
+h2 button { font: inherit; }
+p { margin: 0; }
+
+.bases { display: grid; grid-template-columns: repeat(4, 1fr); gap: 8px; }
+
+.bases button {
+  flex-direction: column;
+  gap: 2px;
+  height: 58px;
+  padding: 0;
+  border: 2px solid transparent;
+  background: color-mix(in srgb, var(--tone) 36%, var(--sheet));
+  color: var(--foreground);
+  font: 700 1.5rem / 1 var(--font-letters);
+}
+
+.bases button:hover { border-color: var(--tone); }
+.bases button[aria-pressed="true"] { border-color: var(--foreground); }
+.bases small { color: inherit; font: 0.68rem var(--font-sans); }
+
+@media (width < 720px) {
+  .editor { grid-template-columns: 1fr; }
+}

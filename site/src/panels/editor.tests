@@ -1,0 +1,74 @@
+import test_tabs { css, open_tab }
+import ../helpers { drag_track, extent_of, location, tap_track, text_of }
+
+with test_tabs
+
+// There are 20 pixels to a letter, so 1,904,362 is at 630. It's the last letter of MOON5's exon 3.
+const by_a_gap = "/?view=1904331-1904394"
+
+test "one change to a split triplet of a reverse gene has three outcomes" {
+  tab = open_tab(by_a_gap)
+  tap_track(tab, 630.0)
+  expect text_of(tab, ".picker h2") == "Letter 1,904,362"
+    and extent_of(tab, ".ring") == [620.0, 20.0]
+  expect text_of(tab, ".place")
+    == "Exon 3 · c.320 · triplet 107 | Exon 3, which this version leaves out | Exon 3 · c.320 · triplet 107"
+  tab.click("Change to G")
+  expect text_of(tab, ".verdict") == "Cut short | Unchanged | Altered"
+  expect text_of(tab, ".spelling") == "TT⋯A Leu | TG⋯A Stop | TT⋯G Leu | TG⋯G Trp"
+  expect text_of(tab, ".length") == "106 of 202 amino acids | 82 amino acids | 153 amino acids"
+  expect text_of(tab, ".bridge")
+    == "Read as one across a gap of 1,648 letters. | Read as one across a gap of 3,231 letters."
+
+  (kept, lost) = (tab.bounding_box(css(".cut_short .kept")), tab.bounding_box(css(".lost")))
+  expect (kept.width / (kept.width + lost.width) * 202.0).round() == 106.0
+}
+
+test "the track shows a change on both strands, until it's put back" {
+  tab = open_tab(by_a_gap)
+  tap_track(tab, 630.0)
+  tab.click("Change to G")
+  expect tab.texts(css(".reverse .letter"))[31] == "G"
+    and tab.texts(css(".forward .letter"))[31] == "C"
+  expect text_of(tab, ".swapped") == "Stop | Trp"
+  tab.click("Keep T")
+  expect tab.texts(css(".reverse .letter"))[31] == "T" and text_of(tab, ".verdict, .swapped") == ""
+}
+
+test "changing the other strand changes the gene's letter to its partner" {
+  tab = open_tab(by_a_gap)
+  tap_track(tab, 630.0, y: 50.0)
+  tab.click("Change to C")
+  expect text_of(tab, ".reading") == "MOON5 is read along the other strand, where T becomes G."
+  expect text_of(tab, ".verdict") == "Cut short | Unchanged | Altered"
+  tap_track(tab, 630.0, y: 75.0)
+  expect text_of(tab, ".bases [aria-pressed=true]") == "G"
+}
+
+test "a drag keeps the change, and choosing another letter puts it back" {
+  tab = open_tab(by_a_gap)
+  tap_track(tab, 630.0)
+  tab.click("Change to G")
+  drag_track(tab, 300.0, 340.0)
+  expect tab.count(css(".verdict")) == 3
+  tap_track(tab, 690.0)
+  expect text_of(tab, ".picker h2") == "Letter 1,904,363" and tab.count(css(".verdict")) == 0
+}
+
+test "the triplets after a new stop are faded" {
+  tab = open_tab("/?view=1848320-1848359")
+  tap_track(tab, 28.5 * 32.0)
+  tab.click("Change to A")
+  expect text_of(tab, ".swapped") == "Stop 213 | Stop 171"
+  expect text_of(tab, ".unread")
+    == "Tyr 214 | Ser 215 | Arg 216 | Ala | Tyr 172 | Ser 173 | Arg 174 | Ala"
+}
+
+test "taps lead from the whole chromosome to a gene, and then to a letter" {
+  tab = open_tab("/?view=1-2400000")
+  tap_track(tab, 10.0)
+  expect location(tab) == "29,679 – 35,471"
+  tap_track(tab, 20.0)
+  expect text_of(tab, ".picker h2") == "Letter 29,769" and location(tab) == "29,740 – 29,798"
+  expect tab.has_text(css(".outcomes"), "between genes")
+}
