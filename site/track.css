@@ -92,3 +92,15 @@
   .beam.thin { opacity: 0.8; }
   .ring { fill: none; stroke: var(--foreground); stroke-width: 2; }
 }
+
+.what-if tspan { fill: var(--verdict); }
+
+.square {
+  rect { fill: color-mix(in srgb, var(--verdict) 12%, var(--sheet)); stroke: var(--sheet); }
+  text { fill: var(--verdict); font: 10px var(--font-letters); }
+
+  &.altered rect { fill: color-mix(in srgb, var(--lantern) 32%, var(--sheet)); }
+  &.cut_short rect { fill: var(--verdict); }
+  &.cut_short text { fill: var(--sheet); }
+  &:hover rect { stroke: var(--foreground); }
+}

@@ -12,6 +12,7 @@ import ./joined { Joined }
 import ./lanes { Lanes }
 import ./shapes { Bar, across, band_top, ruler_bottom, strand_height, strand_top, track_height }
 import ./strands { Strands }
+import ./what_if { WhatIf }
 
 var pointers = gestures.Pointers.new()
 
@@ -42,7 +43,11 @@ fn tap(x: F64, y: F64) {
     position,
     strand: Strand.all.first_where(strand => 0.0 <= y - strand_top(strand) <= strand_height),
   )
-  if camera.detail != :letters or camera.frame.is_shrunk(position) { camera.show_letter(position) }
+  if camera.detail != :letters or camera.frame.is_shrunk(position) {
+    camera.show_letter(position)
+  } else if what_if.row_at(y) is some(base) and moth.gene_at(position) is not none {
+    choice.change_to(base)
+  }
 }
 
 // A wheel zooms, and a sideways swipe on a trackpad moves along.
@@ -70,7 +75,8 @@ pub view Track() {
       <Density/>
     } else {
       <Folds/>
-      if camera.detail == :genes and camera.main_gene is some(gene) { <Joined gene={gene}/> }
+      if camera.detail != :letters and camera.main_gene is some(gene) { <Joined gene={gene}/> }
+      if camera.detail == :letters and not camera.genes.is_empty() { <WhatIf/> }
       <Lanes/>
     }
     <Ruler/>
