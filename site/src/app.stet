@@ -1,5 +1,6 @@
 import ./overview { Overview }
 import ./panels/editor { Editor }
+import ./panels/examples { Examples }
 import ./state/address
 import ./state/choice
 import ./toolbar { Toolbar }
@@ -16,7 +17,7 @@ view Page() {
     <Toolbar/>
     <Track/>
     <div class="bench">
-      if choice.letter is some(letter) { <Editor letter={letter}/> }
+      if choice.letter is some(letter) { <Editor letter={letter}/> } else { <Examples/> }
     </div>
     <address.Keeper/>
   </main>

@@ -11,8 +11,6 @@ pub const folds = find_folds(moth.genes.flat_map(gene => gene.exon_spans()))
 // How much the track shows, from far to near.
 pub type Detail = density | genes | triplets | letters
 
-const reading_pixels = 22.0
-
 var stretch = Stretch.around(moth.gene_named("GLOW6").extent())
 pub var is_shrunk = false
 pub var shrunk_by = 0.0  // This slides between 0 and 1 after the switch is flipped.
@@ -73,10 +71,10 @@ pub action fly_to(target: Stretch, milliseconds: F64 = 800.0) {
 pub fn zoom_by(scale: F64) { fly_to(@frame.zoomed(scale).stretch(), milliseconds: 250.0) }
 
 // A letter in a shrunk gap can't be seen at any zoom, so going to one opens the gaps again.
-pub fn show_letter(position: Position) {
+pub fn show_letter(position: Position, letter_pixels: F64 = 22.0) {
   if folds.any(fold => fold.has(position)) { shrink_gaps(false) }
   settled = Frozen.of(shrink(folds, if @is_shrunk { 1.0 } else { 0.0 }))
-  fly_to(Frame(settled, @stretch, @width).around(position, reading_pixels).stretch())
+  fly_to(Frame(settled, @stretch, @width).around(position, letter_pixels).stretch())
 }
 
 pub action shrink_gaps(is_on: Bool) {

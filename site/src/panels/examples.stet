@@ -1,0 +1,50 @@
+// Changes to try, which are offered while no letter is chosen.
+import ../genetics/bases { Base }
+import ../genetics/span { Position }
+import ../state/camera
+import ../state/choice
+
+// `to` is the new letter on the gene's own strand.
+table Example | position: Position | to: Base | title: Str                   | hint: Str {
+  silent      | 1_842_781          | :t       | "A silent change"            | "Two spellings, one amino acid."
+  swap        | 1_842_783          | :a       | "One amino acid swapped"     | "The rest of the protein stays."
+  stop        | 1_842_793          | :a       | "An early stop"              | "Nothing after it is read."
+  frames      | 1_848_331          | :t       | "Out of step"                | "One letter in two different triplets."
+  signal      | 1_842_925          | :a       | "A gap that stays in"        | "Break the GT that marks the cut."
+  split       | 1_904_362          | :g       | "One letter, three outcomes" | "A split triplet, read right to left."
+}
+
+fn run(example: Example) {
+  choice.choose(example.position)
+  choice.change_to(example.to)
+  if example == :split {
+    // This brings both parts of the triplet onto a laptop's screen.
+    camera.shrink_gaps(true)
+    camera.show_letter(example.position, letter_pixels: 13.0)
+  } else {
+    camera.show_letter(example.position)
+  }
+}
+
+pub view Examples() {
+  <div class="welcome">
+    <section>
+      <h2>"What does one letter do?"</h2>
+      <p>
+        "The boxes above are exons. They're joined, then read three letters at a time to make a protein. "
+        <b>"Click an exon"</b>
+        " to reach its letters, and change one."
+      </p>
+      <p class="muted">"Drag to move along. Scroll or pinch to zoom."</p>
+    </section>
+    <div class="examples" role="group" aria-label="Changes to try">
+      for example in Example.all {
+        <button class="plain" aria-label={example.title} on.click={run(example)}>
+          <b class="base-{example.to.name}">{example.to.letter}</b>
+          <strong>{example.title}</strong>
+          <span class="muted">{example.hint}</span>
+        </button>
+      }
+    </div>
+  </div>
+}

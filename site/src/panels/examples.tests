@@ -1,0 +1,46 @@
+import test_tabs { css, open_tab }
+import ../helpers { click, text_of }
+
+with test_tabs
+
+test "each example does what its title says" {
+  tab = open_tab("/")
+  for (title, verdicts, reason) in [
+    (
+      "A silent change",
+      "Unchanged | Unchanged | Unchanged",
+      "Silent: the triplet still means alanine.",
+    ),
+    (
+      "One amino acid swapped",
+      "Altered | Altered | Altered",
+      "Missense: glycine 4 becomes aspartic acid.",
+    ),
+    (
+      "An early stop",
+      "Cut short | Cut short | Cut short",
+      "Nonsense: reading stops early, at triplet 7.",
+    ),
+    ("Out of step", "Altered | Altered | Cut short", "Missense: tryptophan 207 becomes cysteine."),
+    (
+      "A gap that stays in",
+      "Cut short | Cut short | Cut short",
+      "Splice site lost: the gap's 675 letters stay in the message.",
+    ),
+    (
+      "One letter, three outcomes",
+      "Cut short | Unchanged | Altered",
+      "Nonsense: reading stops early, at triplet 107.",
+    ),
+  ] {
+    click(tab, title)
+    expect text_of(tab, ".verdict") == verdicts and tab.texts(css(".reason"))[0] == reason
+    click(tab, "Put the letter back and close")
+  }
+}
+
+test "the split triplet's example shows both of its parts" {
+  tab = open_tab("/")
+  click(tab, "One letter, three outcomes")
+  expect tab.count(css(":nth-child(1 of .lane) .parted")) == 2
+}
