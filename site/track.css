@@ -104,3 +104,20 @@
   &.cut_short text { fill: var(--sheet); }
   &:hover rect { stroke: var(--foreground); }
 }
+
+#track.measuring { cursor: crosshair; }
+
+.tape {
+  path, line { stroke: var(--foreground); stroke-width: 1.5; }
+  path { stroke-dasharray: 4 3; }
+  rect { fill: var(--foreground); }
+  text { fill: var(--sheet); font-weight: 600; }
+}
+
+.tape-reading {
+  margin: 0;
+  padding: 0 var(--gutter);
+  background: color-mix(in srgb, var(--lantern) 30%, var(--sheet));
+  line-height: 2.2;
+  text-align: center;
+}

@@ -3,6 +3,7 @@ import ./genetics/invent { moth }
 import ./genetics/span { whole_chromosome }
 import ./layout/frame { Stretch }
 import ./state/camera
+import ./state/tape
 
 table Level  | label: Str {
   chromosome | "Chromosome"
@@ -61,6 +62,9 @@ pub view Toolbar() {
       <strong class="location">{camera.visible.label()}</strong>
       <span class="in-view muted">"{camera.visible.size().with_commas()} letters"</span>
     </p>
+    <button aria-pressed={tape.is_out} on.click={tape.toggle()}>
+      <Icon name={icons.ruler}/>"Measure"
+    </button>
     <label>
       <input
         type="checkbox"

@@ -2,14 +2,16 @@
 import extra/gestures
 import ../genetics/bases { Strand }
 import ../genetics/invent { moth }
-import ../genetics/span { Span }
+import ../genetics/span { Position, Span }
 import ../layout/frame { Stretch }
 import ../layout/ruler { marks }
 import ../state/camera
 import ../state/choice
+import ../state/tape
 import ./density { Density }
 import ./joined { Joined }
 import ./lanes { Lanes }
+import ./measuring { Tape, TapeReading }
 import ./shapes { Bar, across, band_top, ruler_bottom, strand_height, strand_top, track_height }
 import ./strands { Strands }
 import ./what_if { WhatIf }
@@ -21,7 +23,9 @@ fn follow(motion: gestures.Motion, scale: F64) {
 }
 
 fn move(event: PointerEvent) {
-  if @pointers.move(event) is some(motion) { follow(motion, camera.units_per_pixel(event)) }
+  scale = camera.units_per_pixel(event)
+  if @pointers.move(event) is some(motion) { follow(motion, scale) }
+  tape.stretch_to(event.x * scale)
 }
 
 fn lift(event: PointerEvent) {
@@ -29,20 +33,22 @@ fn lift(event: PointerEvent) {
   if @pointers.lift(event) { tap(event.x * scale, event.y * scale) }
 }
 
-// From afar a tap goes to the nearest gene, and from closer it chooses a letter.
-fn tap(x: F64, y: F64) {
+pub fn tap(x: F64, y: F64) {
   // The second half of a double click would land on whatever is flying past.
   if camera.fly_to.running { return }
-  position = camera.frame.position_at(x)
-  if camera.is_far {
-    camera.fly_to(Stretch.around(moth.nearest_gene(position).extent()))
-    return
-  }
 
-  choice.choose(
-    position,
-    strand: Strand.all.first_where(strand => 0.0 <= y - strand_top(strand) <= strand_height),
-  )
+  if tape.is_out {
+    tape.put_end_at(x)
+  } else if camera.is_far {
+    camera.fly_to(Stretch.around(moth.nearest_gene(camera.frame.position_at(x)).extent()))
+  } else {
+    tap_letter(camera.frame.position_at(x), y)
+  }
+}
+
+fn tap_letter(position: Position, y: F64) {
+  row = Strand.all.first_where(strand => 0.0 <= y - strand_top(strand) <= strand_height)
+  choice.choose(position, strand: row)
   if camera.detail != :letters or camera.frame.is_shrunk(position) {
     camera.show_letter(position)
   } else if what_if.row_at(y) is some(base) and moth.gene_at(position) is not none {
@@ -65,6 +71,7 @@ pub view Track() {
     role="application"
     aria-label="Gene track"
     tabindex="0"
+    class.measuring={tape.is_out}
     on.pointerdown={if event.button == 0 { @pointers.press(event) }}
     on.pointermove={move(event)}
     on.pointerup={lift(event)}
@@ -82,7 +89,9 @@ pub view Track() {
     <Ruler/>
     <Strands/>
     if choice.letter is some(letter) { <ChosenLetter letter={letter}/> }
+    <Tape/>
   </svg>
+  <TapeReading/>
 }
 
 view Ruler() {

@@ -1,0 +1,42 @@
+// The measuring tape as it's drawn on the track, and the line below the track that reads it out.
+import ../layout/measurement { Measurement }
+import ../state/camera
+import ../state/tape
+import ./shapes { band_top, lanes_top, ruler_bottom }
+
+const tape_y = lanes_top + 4.0
+
+fn describe(measured: Measurement) -> Text {
+  distance = measured.distance()
+  "{distance.with_commas()} {if distance == 1 { "letter" } else { "letters" }} apart"
+}
+
+pub view Tape() {
+  if tape.stage is :stretching(measured) | :laid(measured) {
+    ends = [measured.from, measured.to].map(
+      end => camera.frame.center_of(end).clamp(-90.0, camera.width + 90.0)
+    )
+    middle = (ends[0] + ends[1]) / 2.0
+    <g class="tape">
+      <path d="M{ends[0]} {ruler_bottom}V{band_top}M{ends[1]} {ruler_bottom}V{band_top}"/>
+      <line x1={ends[0]} x2={ends[1]} y1={tape_y} y2={tape_y}/>
+      <rect x={middle - 76.0} y={tape_y - 10.0} width="152" height="20" rx="10"/>
+      <text x={middle} y={tape_y + 4.0}>{describe(measured)}</text>
+    </g>
+  }
+}
+
+pub view TapeReading() {
+  <p class="tape-reading" role="status">
+    match tape.stage {
+      :put_away => {}
+      :waiting => "Click the track where the tape should start."
+      :stretching(
+        measured
+      ) => "It starts at {measured.from.with_commas()}. Now click where it ends."
+      :laid(measured) => {
+        "{measured.from.with_commas()} and {measured.to.with_commas()} are {describe(measured)}."
+      }
+    }
+  </p>
+}

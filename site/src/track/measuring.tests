@@ -1,0 +1,48 @@
+import test_tabs { BrowserTab, css, open_tab }
+import ../helpers { click, drag_track, extent_of, tap_track, text_of, track }
+
+with test_tabs
+
+// Taps just inside the end of exon 1 and the start of exon 7, wherever those are drawn.
+fn measure_across_gaps(tab: BrowserTab) -> Text {
+  first = extent_of(tab, ":nth-child(1 of .lane) :nth-child(1 of .exon)")
+  last = extent_of(tab, ":nth-child(1 of .lane) :nth-child(7 of .exon)")
+  tap_track(tab, first[0] + first[1] - 3.0)
+  tap_track(tab, last[0] + 3.0)
+  text_of(tab, ".tape-reading")
+}
+
+test "shrinking the gaps changes neither a tape that's laid nor a new measurement" {
+  reading = "1,842,924 and 1,850,525 are 7,601 letters apart."
+  tab = open_tab("/")
+  tab.click("Measure")
+  expect measure_across_gaps(tab) == reading
+  drawn_at = tab.attribute(css(".tape line"), "x1")
+  click(tab, "Shrink gaps")
+  expect tab.attribute(css(".tape line"), "x1") != drawn_at
+  expect text_of(tab, ".tape-reading") == reading and text_of(tab, ".tape") == "7,601 letters apart"
+  expect measure_across_gaps(tab) == reading
+}
+
+test "the tape follows the pointer, and can be dragged along and laid backward" {
+  tab = open_tab("/?view=1001-1064")
+  tab.click("Measure")
+  tap_track(tab, 210.0)
+  tab.point_at(track, 230.0, 150.0)
+  expect text_of(tab, ".tape") == "1 letter apart"
+  drag_track(tab, 300.0, 700.0)
+  tap_track(tab, 10.0)
+  expect text_of(tab, ".tape-reading") == "1,011 and 981 are 30 letters apart."
+  expect tab.attribute(css(".tape line"), "x1") == "610" and tab.count(css(".picker")) == 0
+}
+
+test "a tape that's put away half laid is forgotten" {
+  tab = open_tab("/?view=1001-1064")
+  tab.click("Measure")
+  tap_track(tab, 210.0)
+  tab.click("Measure")
+  tap_track(tab, 10.0)
+  expect text_of(tab, ".picker h2") == "Letter 1,001" and tab.count(css(".tape")) == 0
+  tab.click("Measure")
+  expect text_of(tab, ".tape-reading") == "Click the track where the tape should start."
+}
