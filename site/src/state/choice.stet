@@ -3,6 +3,7 @@ import ../genetics/bases { Base, Strand }
 import ../genetics/change { Change }
 import ../genetics/invent { moth }
 import ../genetics/span { Position }
+import ./camera
 
 pub data Letter { position: Position, strand: Strand, base: Base }
 
@@ -26,6 +27,11 @@ pub fn base_at(strand: Strand, position: Position) -> Base {
 pub fn choose(position: Position, strand: Strand? = none) {
   side = strand else moth.gene_at(position)?.strand() else Strand.forward
   @letter = Letter { position, strand: side, base: base_at(side, position) }
+}
+
+pub fn visit(position: Position) {
+  choose(position)
+  camera.show_letter(position)
 }
 
 pub fn change_to(base: Base) {

@@ -1,21 +1,46 @@
 // Ribbons carry a gene's exons down into its message, where they're joined with no gaps.
-import ../genetics/chromosome { Gene }
+import ../genetics/exons { Exons }
+import ../genetics/span { Position }
 import ../state/camera
 import ./shapes { Across, Bar, across, band_top, lanes_top }
 
 const bar_top = band_top + 42.0
 const bar_height = 20.0
 
-pub view Joined(gene: Gene) {
-  exons = gene.versions[0].exons
+// The gene that's drawn joined. Close up, the what-if squares take its place.
+live shown = if camera.detail is :genes | :triplets { camera.main_gene } else { none }
+
+// Where an exon is in the bar.
+fn slot(exons: Exons, index: Int) -> Across {
   bar_width = min(camera.width - 24.0, 760.0)
   per_letter = bar_width / F64(exons.size)
+  before = exons.spans[..index].sum(exon => exon.size())
+  left = (camera.width - bar_width) / 2.0 + F64(before) * per_letter
+  Across { left, right: left + F64(exons.spans[index].size()) * per_letter }
+}
+
+// The letter at a point of the track, if that's on the bar.
+pub fn position_at(x: F64, y: F64) -> Position? {
+  if y < bar_top or y > bar_top + bar_height { return none }
+  exons = (try @shown).versions[0].exons
+  for index, exon in exons.spans {
+    place = slot(exons, index)
+    if place.left <= x < place.right {
+      letters_in = (x - place.left) / place.width() * F64(exon.size())
+      return exon.start + letters_in.floor().to_int_clamped(0, exon.size() - 1)
+    }
+  }
+
+  none
+}
+
+pub view Joined() {
+  gene = @shown else return
+  exons = gene.versions[0].exons
 
   <g class="joined {gene.strand().name}">
     for index, exon in exons.spans key index {
-      left = (camera.width - bar_width) / 2.0
-        + F64(exons.spans[..index].sum(other => other.size())) * per_letter
-      place = Across { left, right: left + F64(exon.size()) * per_letter }
+      place = slot(exons, index)
       number = gene.exon_number(exon.start) else panic("it's one of the gene's exons")
       if exon.overlaps(camera.visible) { <path d={ribbon(across(camera.frame, exon), place)}/> }
       <Bar place={place} top={bar_top} tall={bar_height} rx="3"/>

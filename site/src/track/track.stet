@@ -39,6 +39,8 @@ pub fn tap(x: F64, y: F64) {
 
   if tape.is_out {
     tape.put_end_at(x)
+  } else if joined.position_at(x, y) is some(position) {
+    choice.visit(position)
   } else if camera.is_far {
     camera.fly_to(Stretch.around(moth.nearest_gene(camera.frame.position_at(x)).extent()))
   } else {
@@ -82,7 +84,7 @@ pub view Track() {
       <Density/>
     } else {
       <Folds/>
-      if camera.detail != :letters and camera.main_gene is some(gene) { <Joined gene={gene}/> }
+      <Joined/>
       if camera.detail == :letters and not camera.genes.is_empty() { <WhatIf/> }
       <Lanes/>
     }
