@@ -1,5 +1,5 @@
 import test_tabs { open_tab }
-import ../helpers { click, location }
+import ../helpers { click, location, text_of }
 
 with test_tabs
 
@@ -19,4 +19,12 @@ test "a damaged address opens the usual view" {
     each("/?view=0-5", "/?view=1-2400001", "/?view=7&gaps=x", "/?view=1-99999999999999999999")
   )
   expect location(tab) == "1,842,256 – 1,851,196"
+}
+
+test "a link carries the changed letter to another browser" {
+  tab = open_tab("/")
+  click(tab, "One letter, three outcomes")
+  friend = open_tab(tab.address(), browser: "friend")
+  expect location(friend) == location(tab) and text_of(friend, ".picker") == text_of(tab, ".picker")
+  expect text_of(friend, ".verdict") == "Cut short | Unchanged | Altered"
 }
