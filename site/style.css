@@ -37,7 +37,8 @@ html, body { background: var(--paper); }
   p { margin: 0; }
 }
 
-.bench { padding: 8px var(--gutter) 16px; }
+.bench { padding: 4px var(--gutter) 16px; }
+.bench [role="tabpanel"] { margin: 0; padding-top: 14px; }
 
 .unchanged { --verdict: light-dark(#55677d, #9fb0c6); }
 .altered { --verdict: var(--altered); }
@@ -48,4 +49,16 @@ html, body { background: var(--paper); }
   border-radius: 999px;
   background: var(--verdict);
   color: var(--sheet);
+}
+
+.oily { --chemistry: #c9a227; }
+.polar { --chemistry: #3fa98c; }
+.positive { --chemistry: #5b7be8; }
+.negative { --chemistry: #e0609a; }
+.stop { --chemistry: #888; }
+
+.amino {
+  border-radius: 4px;
+  background: color-mix(in srgb, var(--chemistry) 28%, var(--sheet));
+  color: var(--foreground);
 }

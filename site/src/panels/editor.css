@@ -1,9 +1,9 @@
-.editor { display: grid; grid-template-columns: 17rem 1fr; gap: 14px 20px; }
+.editor { display: grid; grid-template-columns: 16rem 1fr; gap: 14px 20px; }
 .outcomes { display: grid; grid-template-columns: repeat(auto-fit, minmax(16rem, 1fr)); gap: 12px; }
 .picker { display: grid; align-content: start; gap: 10px; }
 
 header { display: flex; align-items: center; justify-content: space-between; }
-h2 { font: 600 1.05rem var(--font-sans); }
+h2 { margin: 0; font: 600 1.05rem var(--font-sans); }
 h2 button { font: inherit; }
 p { margin: 0; }
 

@@ -1,7 +1,7 @@
 .welcome { display: grid; grid-template-columns: 20rem 1fr; gap: 14px 24px; }
 .examples { display: grid; grid-template-columns: repeat(3, 1fr); gap: 10px; }
 
-h2 { font-size: 1.3rem; }
+h2 { margin: 0; font-size: 1.3rem; }
 p { margin: 8px 0 0; }
 
 button {

@@ -12,17 +12,17 @@
 .outcome.changed { border-color: var(--verdict); }
 
 header { display: flex; align-items: center; justify-content: space-between; min-height: 26px; }
-h3 { color: var(--tone); font: 600 1rem var(--font-sans); }
+h3 { margin: 0; color: var(--tone); font: 600 1rem var(--font-sans); }
 p { margin: 0; }
 footer { display: flex; align-items: center; gap: 10px; margin-top: auto; }
 
 .place, .bridge, .length { font-size: 0.8rem; }
-.triplets { display: flex; flex-wrap: wrap; align-items: center; gap: 4px 10px; }
+.triplets { display: flex; flex-wrap: wrap; align-items: center; gap: 4px 8px; }
 .spelling { font-weight: 600; white-space: nowrap; }
 
 .spelling b {
   display: inline-block;
-  width: 23px;
+  width: 21px;
   margin: 1px;
   border-radius: 4px;
   background: color-mix(in srgb, var(--tone) 36%, var(--sheet));

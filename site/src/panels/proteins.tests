@@ -1,0 +1,26 @@
+import test_tabs { css, open_tab }
+import ../helpers { click, text_of }
+
+with test_tabs
+
+test "each protein is spelled out, with what the change makes new or loses" {
+  tab = open_tab("/")
+  click(tab, "One letter, three outcomes")
+  tab.click("Proteins")
+  expect tab.texts(css(":nth-child(2 of .protein) button")).join("")
+    == "MPFLYYFELYRYVVMAQRLPRCLRSNSSSRISIRGRSLLILKPSHVFGSGDLEADGIYLDPLAQCVPVPHVARLITLRRKCN"
+  lost = tab.texts(css(".lost")).join("")
+  expect lost.size == 96 and lost.starts_with("LSLLDV") and text_of(tab, ".new") == "W"
+}
+
+test "an amino acid leads to the first letter of its triplet" {
+  tab = open_tab("/?view=1900501-1908000")
+  tab.click("Proteins")
+  click(tab, css(":nth-child(1 of .protein) button:nth-child(107)"))
+  expect text_of(tab, ".picker h2") == "Letter 1,904,363"
+}
+
+test "amino acids that follow extra ones still lead to their own triplets" {
+  report = Report { before: [:met, :lys], after: [:met, :ser, :lys], verdict: :altered }
+  expect beads(report).map(bead => bead.number) == [some(1), none, some(2)]
+}
