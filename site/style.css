@@ -62,3 +62,5 @@ html, body { background: var(--paper); }
   background: color-mix(in srgb, var(--chemistry) 28%, var(--sheet));
   color: var(--foreground);
 }
+
+.spelled { font-family: var(--font-letters); }

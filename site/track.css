@@ -8,6 +8,7 @@
   text-anchor: middle;
   cursor: pointer;
   outline-offset: -2px;
+  scroll-margin-top: 3rem;
   touch-action: pan-y;
   user-select: none;
 

@@ -24,7 +24,7 @@ fn go_to(wanted: Level) {
   match wanted {
     :chromosome => camera.fly_to(Stretch.of(whole_chromosome))
     :region => camera.fly_to(Stretch { from: F64(here - 40_000), to: F64(here + 40_000) })
-    :gene => camera.fly_to(Stretch.around(gene.extent()))
+    :gene => camera.show_gene(gene)
     :letters => {
       // The middle of the view is usually in a gap, where there's little to see.
       full = gene.versions[0]

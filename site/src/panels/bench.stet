@@ -1,13 +1,17 @@
 // The tabs under the track.
 import widgets/tabs
 import ../state/choice
+import ./code_table { CodeTable }
 import ./editor { Editor }
 import ./examples { Examples }
+import ./gene_table { GeneTable }
 import ./proteins { Proteins }
 
 table Tab  | label: Str {
   change   | "Change a letter"
   proteins | "Proteins"
+  genes    | "Genes"
+  code     | "Genetic code"
 }
 
 pub view Bench() {
@@ -38,6 +42,8 @@ pub view Bench() {
           <Examples/>
         }
         :proteins => <Proteins/>
+        :genes => <GeneTable/>
+        :code => <CodeTable/>
       }
     </tabs.Panel>
   </div>

@@ -5,6 +5,7 @@ with test_tabs
 
 test "each example does what its title says" {
   tab = open_tab("/")
+  tab.set_frame_rate(5)
   for (title, verdicts, reason) in [
     (
       "A silent change",

@@ -1,4 +1,5 @@
 // Which part of the chromosome is in view, and whether its gaps are shrunk.
+import ../genetics/chromosome { Gene }
 import ../genetics/invent { moth }
 import ../genetics/span { Position, Span }
 import ../layout/flight { partway }
@@ -58,6 +59,7 @@ pub fn jump_to(target: Stretch) {
 pub action fly_to(target: Stretch, milliseconds: F64 = 800.0) {
   restart if running
 
+  Window.scroll_into_view("track")  // The flight may have been asked for from far down the page.
   start = copy @stretch
   timer = await Timer.start(milliseconds)
   while await timer.next() is some(progress) {
@@ -69,6 +71,8 @@ pub action fly_to(target: Stretch, milliseconds: F64 = 800.0) {
 }
 
 pub fn zoom_by(scale: F64) { fly_to(@frame.zoomed(scale).stretch(), milliseconds: 250.0) }
+
+pub fn show_gene(gene: Gene) { fly_to(Stretch.around(gene.extent())) }
 
 // A letter in a shrunk gap can't be seen at any zoom, so going to one opens the gaps again.
 pub fn show_letter(position: Position, letter_pixels: F64 = 22.0) {

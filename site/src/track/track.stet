@@ -3,7 +3,6 @@ import extra/gestures
 import ../genetics/bases { Strand }
 import ../genetics/invent { moth }
 import ../genetics/span { Position, Span }
-import ../layout/frame { Stretch }
 import ../layout/ruler { marks }
 import ../state/camera
 import ../state/choice
@@ -42,7 +41,7 @@ pub fn tap(x: F64, y: F64) {
   } else if joined.position_at(x, y) is some(position) {
     choice.visit(position)
   } else if camera.is_far {
-    camera.fly_to(Stretch.around(moth.nearest_gene(camera.frame.position_at(x)).extent()))
+    camera.show_gene(moth.nearest_gene(camera.frame.position_at(x)))
   } else {
     tap_letter(camera.frame.position_at(x), y)
   }

@@ -1,0 +1,23 @@
+import test_tabs { css, open_tab, wait }
+import ../helpers { click, location }
+
+with test_tabs
+
+test "the table of genes describes each one, and leads to it" {
+  tab = open_tab("/")
+  tab.click("Genes")
+  rows = tab.texts(css("tbody tr"))
+  expect rows[0] == "WHIFF1 Picks up scents → forward 30,000 5,151 4 1"
+  expect rows[2] == "SIP1 Digests nectar ← reverse 79,090 5,105 3 2"
+  click(tab, "GLOW1")
+  expect location(tab) == "326,843 – 333,823" and tab.bounding_box(css("#track")).y >= 0.0
+}
+
+test "a triplet can be looked up in the genetic code" {
+  tab = open_tab("/")
+  tab.click("Genetic code")
+  expect tab.count(css("tbody tr")) == 21
+  tab.type("Find a triplet or an amino acid", "ata")
+  wait(1s)
+  expect tab.texts(css("tbody tr")) == ["Isoleucine Ile I ATA ATC ATT Water-repelling"]
+}
