@@ -37,6 +37,9 @@ html, body { background: var(--paper); }
   p { margin: 0; }
 }
 
+.finder { flex: 1 1 12rem; max-width: 19rem; }
+.finder input { width: 100%; }
+
 .bench { padding: 4px var(--gutter) 16px; }
 .bench [role="tabpanel"] { margin: 0; padding-top: 14px; }
 

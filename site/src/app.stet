@@ -1,4 +1,6 @@
+import widgets/toasts
 import widgets/tooltips
+import ./finder { Finder }
 import ./overview { Overview }
 import ./panels/bench { Bench }
 import ./state/address
@@ -12,12 +14,14 @@ view Page() {
         <h1>"Gene Track Browser"</h1>
         <p>"Chromosome 7 of the lantern moth, an invented animal"</p>
       </hgroup>
+      <Finder/>
     </header>
     <Overview/>
     <Toolbar/>
     <Track/>
     <Bench/>
     <address.Keeper/>
+    <toasts.ToastList/>
     <tooltips.Tooltips/>
   </main>
 }
