@@ -34,7 +34,7 @@ html, body { background: var(--paper); }
 
   hgroup { display: flex; flex: 1 1 auto; flex-wrap: wrap; align-items: baseline; gap: 0 14px; }
   h1 { font-size: 1.5rem; }
-  p { margin: 0; }
+  hgroup p { margin: 0; }
 }
 
 .finder { flex: 1 1 12rem; max-width: 19rem; }
@@ -67,3 +67,5 @@ html, body { background: var(--paper); }
 }
 
 .spelled { font-family: var(--font-letters); }
+
+.guide { width: min(32rem, 100vw); }

@@ -1,6 +1,7 @@
 import widgets/toasts
 import widgets/tooltips
 import ./finder { Finder }
+import ./help { Help }
 import ./overview { Overview }
 import ./panels/bench { Bench }
 import ./state/address
@@ -15,6 +16,7 @@ view Page() {
         <p>"Chromosome 7 of the lantern moth, an invented animal"</p>
       </hgroup>
       <Finder/>
+      <Help/>
     </header>
     <Overview/>
     <Toolbar/>

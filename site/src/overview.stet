@@ -22,7 +22,7 @@ fn across(span: Span) -> Across {
 fn center_on(event: PointerEvent) {
   x = event.x * camera.units_per_pixel(event)
   position = ((x - margin) / @pixels_per_letter).round().to_int_clamped(1, chromosome_length)
-  camera.jump_to(camera.frame.around(position, camera.frame.letter_pixels()).stretch())
+  camera.center_on(position)
 }
 
 // Two rounded arms, which pinch in at the centromere.

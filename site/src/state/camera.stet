@@ -56,6 +56,12 @@ pub fn jump_to(target: Stretch) {
   @stretch = target
 }
 
+pub fn move(x: F64, dx: F64, scale: F64) { jump_to(@frame.moved(x, dx, scale).stretch()) }
+
+pub fn center_on(position: Position) {
+  jump_to(@frame.around(position, @frame.letter_pixels()).stretch())
+}
+
 pub action fly_to(target: Stretch, milliseconds: F64 = 800.0) {
   restart if running
 

@@ -9,6 +9,7 @@ import ../state/choice
 import ../state/tape
 import ./density { Density }
 import ./joined { Joined }
+import ./keys
 import ./lanes { Lanes }
 import ./measuring { Tape, TapeReading }
 import ./shapes { Bar, across, band_top, ruler_bottom, strand_height, strand_top, track_height }
@@ -18,7 +19,7 @@ import ./what_if { WhatIf }
 var pointers = gestures.Pointers.new()
 
 fn follow(motion: gestures.Motion, scale: F64) {
-  camera.jump_to(camera.frame.moved(motion.x * scale, motion.dx * scale, motion.scale).stretch())
+  camera.move(motion.x * scale, motion.dx * scale, motion.scale)
 }
 
 fn move(event: PointerEvent) {
@@ -32,7 +33,7 @@ fn lift(event: PointerEvent) {
   if @pointers.lift(event) { tap(event.x * scale, event.y * scale) }
 }
 
-pub fn tap(x: F64, y: F64) {
+fn tap(x: F64, y: F64) {
   // The second half of a double click would land on whatever is flying past.
   if camera.fly_to.running { return }
 
@@ -73,6 +74,7 @@ pub view Track() {
     aria-label="Gene track"
     tabindex="0"
     class.measuring={tape.is_out}
+    on.keydown={keys.press(event)}
     on.pointerdown={if event.button == 0 { @pointers.press(event) }}
     on.pointermove={move(event)}
     on.pointerup={lift(event)}

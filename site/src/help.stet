@@ -1,0 +1,49 @@
+import icons { Icon }
+import widgets/dialog
+import widgets/shortcuts
+import ./track/keys
+
+pub view Help() {
+  var is_open = false
+
+  <button class="ghost" on.click={@is_open = true}><Icon name={icons.book_open}/>"Guide"</button>
+  if @is_open {
+    <dialog.Sheet side={:right} class="guide" aria-label="Guide" on.close={@is_open = false}>
+      <header class="row">
+        <h2>"Reading the track"</h2>
+        <button class="end" on.click={@is_open = false}>"Close"</button>
+      </header>
+      <Glossary/>
+      <h2>"Keys, while the track has the focus"</h2>
+      <shortcuts.Sheet commands={keys.commands}/>
+    </dialog.Sheet>
+  }
+}
+
+view Glossary() {
+  <p>
+    <b>"Two strands. "</b>
+    "Green genes are read left to right along the upper, forward strand. "
+    "Violet genes are read right to left along the lower, reverse one."
+  </p>
+  <p>
+    <b>"Exons and gaps. "</b>
+    "Boxes are exons, and their tall parts code for the protein. The lines between them are gaps, "
+    "or introns, each marked with its true length. Hatching shows where a gap is shrunk."
+  </p>
+  <p>
+    <b>"Versions. "</b>
+    "Each row is one way of joining a gene's exons. Leaving one out can put the triplets after it "
+    "out of step, so that the same letters spell other amino acids."
+  </p>
+  <p>
+    <b>"Triplets. "</b>
+    "Coding positions count from the A of the starting ATG, which is c.1. "
+    "A yellow triplet is split between two exons, and is read as one."
+  </p>
+  <p>
+    <b>"What's simplified. "</b>
+    "A gap whose GT or AG is changed always stays in, and a version that loses its ATG makes "
+    "nothing. A real cell might skip an exon, start elsewhere or destroy the faulty message."
+  </p>
+}
