@@ -40,7 +40,7 @@ html, body { background: var(--paper); }
 .finder { flex: 1 1 12rem; max-width: 19rem; }
 .finder input { width: 100%; }
 
-.bench { padding: 4px var(--gutter) 16px; }
+.bench { --background: var(--paper); padding: 4px var(--gutter) 16px; }
 .bench [role="tabpanel"] { margin: 0; padding-top: 14px; }
 
 .unchanged { --verdict: light-dark(#55677d, #9fb0c6); }

@@ -40,6 +40,7 @@
 .lane {
   .name { fill: var(--tone); font-weight: 600; text-anchor: start; }
   .exon { fill: color-mix(in srgb, var(--tone) 50%, var(--sheet)); }
+  .retained { fill: var(--lantern); opacity: 0.6; }
   .coding { fill: var(--tone); }
   .coding.tiled { fill: var(--sheet); }
 }

@@ -1,4 +1,4 @@
-import test_tabs { open_tab, wait }
+import test_tabs { css, open_tab, wait }
 import ./helpers { click, drag_track, location, text_of, track }
 
 with test_tabs
@@ -55,4 +55,34 @@ test "the switch keeps the same letters in view, even if it's flipped back halfw
   expect location(tab) == before and text_of(tab, ".ruler text") == ruler
   click(tab, "Shrink gaps")
   expect location(tab) == before and text_of(tab, ".ruler text") != ruler
+}
+
+test "the wheel zooms, and a sideways swipe moves along" {
+  tab = open_tab("/?view=10001-11280")
+  tab.scroll_by(track, 100.0, 0.0)
+  expect location(tab) == "10,101 – 11,380"
+  for _ in 0..30 { tab.scroll_by(track, 0.0, -200.0) }
+  expect location(tab) == "10,723 – 10,758"
+}
+
+test "zooming back in returns to the chosen letter" {
+  tab = open_tab("/?view=1-2400000&letter=1844000")
+  click(tab, "Letters")
+  expect location(tab) == "1,843,971 – 1,844,029"
+}
+
+test "the page fits a phone" {
+  tab = open_tab("/?letter=1904362&to=g")
+  tab.resize(360, 740)
+  for name in ["Change a letter", "Proteins", "Genes", "Genetic code"] {
+    tab.click(name)
+    expect not tab.overflows_horizontally(css("html"))
+  }
+}
+
+test "random use doesn't break the page" {
+  set_time_limit(3m)
+  tab = open_tab("/")
+  tab.set_frame_rate(5)
+  tab.run_random_steps(60)
 }

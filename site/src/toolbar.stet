@@ -3,6 +3,7 @@ import ./genetics/invent { moth }
 import ./genetics/span { whole_chromosome }
 import ./layout/frame { Stretch }
 import ./state/camera
+import ./state/choice
 import ./state/tape
 
 table Level  | label: Str {
@@ -19,7 +20,13 @@ live level: Level = match camera.detail {
 }
 
 fn go_to(wanted: Level) {
-  here = camera.middle
+  chosen = choice.letter?.position
+  here = if chosen is some(position) and camera.visible.has(position) {
+    position
+  } else {
+    camera.middle
+  }
+
   gene = moth.nearest_gene(here)
   match wanted {
     :chromosome => camera.fly_to(Stretch.of(whole_chromosome))
@@ -28,7 +35,9 @@ fn go_to(wanted: Level) {
     :letters => {
       // The middle of the view is usually in a gap, where there's little to see.
       full = gene.versions[0]
-      camera.show_letter(if full.exons.has(here) { here } else { full.to_chromosome(1) })
+      camera.show_letter(
+        if chosen == here or full.exons.has(here) { here } else { full.to_chromosome(1) }
+      )
     }
   }
 }

@@ -29,10 +29,19 @@ pub fn Report.new_part(self) -> (Int, Int) {
   (head, @after.size - tail)
 }
 
+// Whether a triplet of the usual protein still plays its part. The stop does if the ending is kept.
+pub fn Report.keeps(self, number: Int) -> Bool {
+  if @verdict == :unchanged { return true }
+  (from, until) = @new_part()
+  ending = @after.size - until
+  number <= from or (ending > 0 and number > @before.size - ending)
+}
+
 pub fn Report.length(self) -> Text {
-  if @after.size < @before.size { return "{@after.size} of {@before.size} amino acids" }
-  if @after.size > @before.size { return "{@after.size} amino acids, up from {@before.size}" }
-  "{@before.size} amino acids"
+  (was, now) = (@before.size, @after.size)
+  if now == was { return "{was} amino acids" }
+  if now < was and @before[..now] == @after { return "{now} of {was} amino acids" }
+  "{now} amino acids, {if now < was { "down" } else { "up" }} from {was}"
 }
 
 pub fn describe_place(gene: Gene, version: Version, position: Int) -> Text {

@@ -17,6 +17,7 @@ table Example | position: Position | to: Base | title: Str                   | h
 fn run(example: Example) {
   choice.choose(example.position)
   choice.change_to(example.to)
+  Window.focus("track")
   if example == :split {
     // This brings both parts of the triplet onto a laptop's screen.
     camera.shrink_gaps(true)

@@ -1,4 +1,5 @@
 // Each version of a gene has a lane, where its exons are boxes on a line.
+import ../genetics/change { Change }
 import ../genetics/invent { moth }
 import ../genetics/report { Report }
 import ../genetics/span { Span }
@@ -26,36 +27,35 @@ pub view Lanes() {
   }
 }
 
-// How many of the usual triplets are still read, counting the stop.
-fn triplets_read(version: Version) -> Int {
-  change = choice.change else return version.coding_size / 3
-  if change.quick_verdict(moth.dna, version) != :cut_short { return version.coding_size / 3 }
-  (kept, _) = Report(moth.dna, version, change).new_part()
-  if version.exons.has(change.position) { kept + 1 } else { kept }
-}
-
 view Lane(version: Version) {
-  live read_count = triplets_read(version)
+  live change = change_within(version)
+  live report = @change.map(found => Report(moth.dna, version, found))
 
   whole = across(camera.frame, version.exons.extent())
   room = Across { left: max(whole.left, 12.0), right: min(whole.right, camera.width) }
-  arrow = version.strand().arrow
+  length = @report?.length() else "{version.protein_size()} amino acids"
 
   <text class="name" x={room.left} y="12">
-    {room.fitting([
-      "{version.name} {arrow} {version.protein_size()} amino acids",
-      "{version.name}",
-    ])}
+    {room.fitting(["{version.name} {version.strand().arrow} {length}", "{version.name}"])}
   </text>
-  for gap in version.exons.gaps() key gap.start {
-    if gap.overlaps(camera.visible) { <Gap gap={gap} step={F64(version.strand().step)}/> }
+  for index, gap in version.exons.gaps() key index {
+    if not gap.overlaps(camera.visible) { continue }
+    if @change is some(change) and version.role_of(change.position) == :splice_signal(index) {
+      <Bar class="retained" place={across(camera.frame, gap)} top={line_y - 5.0} tall={10.0}/>
+    }
+    <Gap gap={gap} step={F64(version.strand().step)}/>
   }
   for exon in version.exons.spans key exon.start {
     if exon.overlaps(camera.visible) { <Exon exon={exon} coding={version.coding_extent()}/> }
   }
   for tile in tiles(version, camera.letters) key tile.span.start {
-    <Triplet version={version} tile={tile} is_read={tile.number <= @read_count}/>
+    <Triplet version={version} tile={tile} is_kept={@report?.keeps(tile.number) else true}/>
   }
+}
+
+fn change_within(version: Version) -> Change? {
+  change = try choice.change
+  if version.exons.extent().has(change.position) { change } else { none }
 }
 
 // A gap shows its true length, and arrowheads that point the way of reading.
@@ -88,7 +88,7 @@ view Exon(exon: Span, coding: Span) {
   }
 }
 
-view Triplet(version: Version, tile: Tile, is_read: Bool) {
+view Triplet(version: Version, tile: Tile, is_kept: Bool) {
   live usual = version.amino(moth.dna, tile.number)
   live amino = choice.change?.amino(moth.dna, version, tile.number) else @usual
 
@@ -99,7 +99,7 @@ view Triplet(version: Version, tile: Tile, is_read: Bool) {
     class.even={tile.number % 2 == 0}
     class.first={tile.number == 1 and @amino == :met}
     class.swapped={@amino != @usual}
-    class.unread={not is_read}
+    class.unread={not is_kept and @amino == @usual}
     class.last={@amino == :stop}
     class.parted={version.is_split(tile.number)}
   >

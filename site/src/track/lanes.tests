@@ -32,3 +32,21 @@ test "both parts of a split triplet show the one amino acid" {
   expect text_of(tab, ":nth-child(1 of .lane) .triplet") == "Val | S | S | Asn"
   expect tab.count(css(":nth-child(1 of .lane) .parted")) == 2
 }
+
+test "a gap that stays in is marked, only in the versions that cut there" {
+  // This breaks the AG before exon 3, which GLOW6.2 leaves out.
+  tab = open_tab("/?view=1844991-1845054&letter=1845020&to=c")
+  expect tab.count(css(".retained")) == 2
+    and tab.count(css(":nth-child(2 of .lane) .retained")) == 0
+
+  // Triplet 69 begins TC before the gap, so it is still serine whatever follows. The rest are lost.
+  expect tab.count(css(".unread")) == 22 and text_of(tab, ".triplet:not(.unread)") == "S | S"
+}
+
+test "a lane's label follows the change" {
+  tab = open_tab("/?letter=1848331&to=t")
+  expect text_of(tab, ".lane .name")
+    == "GLOW6.1 → 291 amino acids | GLOW6.2 → 249 amino acids | GLOW6.3 → 158 of 165 amino acids"
+  tab.visit("/?letter=1842925&to=a")
+  expect tab.texts(css(".lane .name"))[0] == "GLOW6.1 → 85 amino acids, down from 291"
+}

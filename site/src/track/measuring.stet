@@ -2,9 +2,9 @@
 import ../layout/measurement { Measurement }
 import ../state/camera
 import ../state/tape
-import ./shapes { band_top, lanes_top, ruler_bottom }
+import ./shapes { band_top, ruler_bottom }
 
-const tape_y = lanes_top + 4.0
+const tape_y = ruler_bottom - 1.0
 
 fn describe(measured: Measurement) -> Text {
   distance = measured.distance()
