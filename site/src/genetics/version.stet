@@ -42,11 +42,14 @@ pub fn Version.protein_size(self) -> Int { @coding_size / 3 - 1 }
 
 pub fn Version.to_chromosome(self, coding: Int) -> Int {
   require 1 <= coding <= @coding_size
+  claim never panics except ["deep recursion"]
 
   @exons.position_of(@lead + coding - 1)
 }
 
 pub fn Version.to_coding(self, position: Int) -> Int? {
+  claim never panics
+
   coding = (try @exons.offset_of(position)) - @lead + 1
   if 1 <= coding <= @coding_size { coding } else { none }
 }
