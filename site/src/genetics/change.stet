@@ -2,7 +2,7 @@
 import ./bases { Base, Strand }
 import ./code { Amino, amino_at, translate }
 import ./dna { Dna }
-import ./exons { Exons, keeps_order }
+import ./exons { Exons }
 import ./version { Version, triplet_of }
 
 // `to` is the forward strand's new letter. The reverse strand gets its partner.

@@ -73,15 +73,8 @@ fn nth_from_left(spans: [Span], count: Int) -> Int {
   claim spans.any(exon => exon.has(result)) and letters_left_of(spans, result) == count
 
   first = spans[0]
-  if count < first.size() {
-    prove letters_left_of(spans[1..], first.start + count) == 0
-    return first.start + count
-  }
-
-  position = nth_from_left(spans[1..], count - first.size())
-  prove position > first.end
-  prove letters_left_of(spans, position) == first.size() + letters_left_of(spans[1..], position)
-  position
+  if count < first.size() { return first.start + count }
+  nth_from_left(spans[1..], count - first.size())
 }
 
 // The message keeps the chromosome's order on the forward strand, and reverses it on the other. So
@@ -92,9 +85,6 @@ pub proof fn keeps_order(exons: Exons, a: Int, b: Int) {
     (exons.read_before(a) < exons.read_before(b)) == is_read_first
       and (exons.read_before(a) == exons.read_before(b)) == (a == b)
   }
-
-  count_grows(exons.spans, a, b)
-  count_grows(exons.spans, b, a)
 }
 
 proof fn count_grows(spans: [Span], left: Int, right: Int) {

@@ -123,6 +123,7 @@ pub proof fn coding_round_trips(version: Version, dna: Dna, coding: Int) {
 pub proof fn chromosome_round_trips(version: Version, position: Int) {
   claim if version.to_coding(position) is some(coding) { version.to_chromosome(coding) == position }
 
+  // Both letters have the same offset in the message, so they're the same letter.
   if version.to_coding(position) is some(coding) {
     keeps_order(version.exons, position, version.to_chromosome(coding))
   }
@@ -137,10 +138,6 @@ pub proof fn skips_only_gaps(version: Version, coding: Int, other: Int) {
   spec next = version.to_chromosome(coding + 1)
   claim if version.strand() == :forward { here < next } else { next < here }
   claim if min(here, next) < other < max(here, next) { not version.exons.has(other) }
-
-  keeps_order(version.exons, here, next)
-  keeps_order(version.exons, here, other)
-  keeps_order(version.exons, other, next)
 }
 
 // Each amino acid of the protein comes from its triplet's three letters, wherever those are.
