@@ -86,3 +86,10 @@ test "random use doesn't break the page" {
   tab.set_frame_rate(5)
   tab.run_random_steps(60)
 }
+
+test "someone who asks for less motion arrives at once" {
+  tab = open_tab("/")
+  tab.set_reduced_motion(true)
+  tab.click("Chromosome")
+  expect location(tab) == "1 – 2,400,000"
+}

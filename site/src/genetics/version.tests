@@ -33,3 +33,11 @@ test "exons with no start or no stop aren't a version" {
   (dna, exons) = lay_out(each("A", "CCCAAATAA", "ATGAAATA"), :forward)
   expect Version.find("TEST1.1", exons, dna) is none
 }
+
+test "just the two letters at each end of a gap are its splice signals" {
+  strand = each(Strand.forward, Strand.reverse)
+  (_, version) = sample(small_gene, strand)
+  indexes = List.filled_by(small_gene.size, i => i)
+  expect indexes.filter(i => version.role_of(at(strand, i)) is :splice_signal(_))
+    == [7, 8, 11, 12, 18, 19, 21, 22]
+}

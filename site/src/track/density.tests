@@ -9,5 +9,8 @@ test "the bars count the genes that begin under them" with test_tabs {
   tab = open_tab("/?view=1-300000")
   expect text_of(tab, ".bin") == "1 | 2 | 2 | 2 | 2 | 6"
   expect extent_of(tab, ":nth-child(4 of .bin) rect") == [640.0, 213.0]
+
+  // The tallest bar on the chromosome is for 8 genes, and is 184 high.
+  expect tab.attribute(css(":nth-child(4 of .bin) rect"), "height") == "46"
   expect tab.count(css(".forward .gene")) == 8 and tab.count(css(".reverse .gene")) == 7
 }

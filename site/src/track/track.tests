@@ -1,0 +1,28 @@
+import test_tabs { BrowserTab, css, open_tab, wait }
+import ../helpers { extent_of }
+
+with test_tabs
+
+fn outline(tab: BrowserTab, selector: Str) -> Text {
+  tab.attribute(css(selector), "d") else panic("that isn't a path")
+}
+
+test "a number on the ruler is over its own letter, whether or not a gap before it is shrunk" {
+  tab = open_tab("/?view=1843641-1845190&letter=1845100&gaps={each("open", "shrunk")}")
+  wait(1s)
+  ring = extent_of(tab, ".ring")
+  label = tab.attribute(css(".ruler text", text: "1,845,100"), "x")
+  x = label?.to_float() else panic("there's no such label")
+  expect (x - ring[0] - ring[1] / 2.0).abs() <= 1.0
+}
+
+test "a gene's arrow and arrowheads point the way that it's read" {
+  // Each view ends with the letters of its gene, so the arrow runs from edge to edge.
+  heads = ":nth-child(1 of .lane) :nth-child(1 of .gap) path"
+  tab = open_tab("/?view=1842752-1850700")
+  expect outline(tab, ".forward .gene path").starts_with("M0 40H1271L1280 ")
+  expect outline(tab, heads).ends_with("l4 3.5l-4 3.5")
+  tab.visit("/?view=1900944-1907457")
+  expect outline(tab, ".reverse .gene path").starts_with("M1280 64H9L0 ")
+  expect outline(tab, heads).ends_with("l-4 3.5l4 3.5")
+}
