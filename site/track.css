@@ -13,6 +13,9 @@
   user-select: none;
 
   &:active { cursor: grabbing; }
+
+  /* Chromium rings an SVG that has the focus even after a click. */
+  &:focus:not(:focus-visible) { outline: none; }
 }
 
 .ruler {
