@@ -54,6 +54,9 @@ draws or does with a gesture are tested, not proved.
   is changed, there's no protein, which counts as cut short. A longer protein counts as altered.
   A change never makes a new start or a new splice signal. Real cells are less tidy.
 - Neighboring letters are 1 apart, so the letters on either side of a gap of 100 are 101 apart.
+- The tape catches on an exon's end from as many letters away as fill 6 pixels with the gaps open,
+  whichever way the switch is. Nothing catches in a view whose letters can be read with the gaps
+  shrunk, since a letter that can be read is taken as it's clicked.
 - A gap is long if it has over 100 letters, and the stretches between genes count. Its first and
   last 8 letters never shrink. Going to a letter in the shrunk part turns the switch off.
 - Genes don't overlap, and have up to three versions.

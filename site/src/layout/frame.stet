@@ -4,6 +4,9 @@ import ./axis { Axis, full_width }
 
 const widest_letter_pixels = 36.0
 
+// How much the track shows, from far to near.
+pub type Detail = density | genes | triplets | letters
+
 // What's in view, as true positions that may fall partway through a letter. It means the same on
 // every axis, so the same letters stay in view when the gaps shrink.
 pub data Stretch { from: F64, to: F64 }
@@ -68,6 +71,12 @@ pub fn Frame.visible(self) -> Span {
 
 // The width of a letter that isn't shrunk.
 pub fn Frame.letter_pixels(self) -> F64 { @width / @size * F64(full_width) }
+
+pub fn Frame.detail(self) -> Detail {
+  if @letter_pixels() >= 10.0 { return :letters }
+  if @letter_pixels() >= 4.0 { return :triplets }
+  if @visible().size() <= 250_000 { :genes } else { :density }
+}
 
 pub fn Frame.x_of(self, edge: Edge) -> F64 { (F64(@axis.place_of(edge)) - @left) / @size * @width }
 

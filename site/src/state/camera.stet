@@ -1,7 +1,7 @@
 // Which part of the chromosome is in view, and whether its gaps are shrunk.
 import ../genetics/chromosome { Gene }
 import ../genetics/invent { moth }
-import ../genetics/span { Position, Span }
+import ../genetics/span { Position }
 import ../layout/flight { partway }
 import ../layout/frame { Frame, Stretch }
 import ../layout/shrink { find_folds, shrink }
@@ -9,20 +9,17 @@ import ./timer { Timer }
 
 pub const folds = find_folds(moth.genes.flat_map(gene => gene.exon_spans()))
 
-// How much the track shows, from far to near.
-pub type Detail = density | genes | triplets | letters
-
-var stretch = Stretch.around(moth.gene_named("GLOW6").extent())
+pub var stretch = Stretch.around(moth.gene_named("GLOW6").extent())
 pub var is_shrunk = false
 pub var shrunk_by = 0.0  // This slides between 0 and 1 after the switch is flipped.
 var window_width = Window.size().0
 
-live axis = Frozen.of(shrink(folds, @shrunk_by))
+pub live axis = Frozen.of(shrink(folds, @shrunk_by))
 pub live width = F64(max(@window_width, 240))
 pub live frame = Frame(@axis, @stretch, @width)
 pub live visible = @frame.visible()
 pub live middle = @frame.position_at(@width / 2.0)
-pub live detail = detail_for(@visible, @frame.letter_pixels())
+pub live detail = @frame.detail()
 
 pub live letters: List<Position> = if @detail is :triplets | :letters {
   @frame.full_letters()
@@ -34,12 +31,6 @@ pub live letters: List<Position> = if @detail is :triplets | :letters {
 pub live is_far = @letters.is_empty() and @visible.size() > 25_000
 pub live genes = moth.genes.filter(gene => gene.extent().overlaps(@visible))
 pub live main_gene = @genes.min_by(gene => gene.distance_to(@middle))
-
-fn detail_for(shown: Span, letter_pixels: F64) -> Detail {
-  if letter_pixels >= 10.0 { return :letters }
-  if letter_pixels >= 4.0 { return :triplets }
-  if shown.size() <= 250_000 { :genes } else { :density }
-}
 
 task follow_window {
   loop {

@@ -24,6 +24,29 @@ test "shrinking the gaps changes neither a tape that's laid nor a new measuremen
   expect measure_across_gaps(tab) == reading
 }
 
+// Taps this many pixels into the first gap in view, from each of its ends.
+fn measure_into_gap(tab: BrowserTab, pixels: F64) -> Text {
+  left = extent_of(tab, ":nth-child(1 of .lane) :nth-child(1 of .exon)")
+  right = extent_of(tab, ":nth-child(1 of .lane) :nth-child(2 of .exon)")
+  tap_track(tab, left[0] + left[1] + pixels)
+  tap_track(tab, right[0] - pixels)
+  text_of(tab, ".tape-reading")
+}
+
+test "the tape still catches on the exons when shrinking brings their triplets into view" {
+  (range, reading) = each(
+    ("1842700-1843700", "1,842,924 and 1,843,600 are 676 letters apart."),
+    ("1904360-1904990", "1,904,459 and 1,904,890 are 431 letters apart."),
+  )
+  tab = open_tab("/?view={range}")
+  tab.click("Measure")
+  expect tab.count(css(".triplet")) == 0
+  expect measure_into_gap(tab, 2.0) == reading
+  click(tab, "Shrink gaps")
+  expect tab.count(css(".triplet")) > 0
+  expect measure_into_gap(tab, 2.0) == reading
+}
+
 test "the tape follows the pointer, and can be dragged along and laid backward" {
   tab = open_tab("/?view=1001-1064")
   tab.click("Measure")

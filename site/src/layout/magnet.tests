@@ -1,0 +1,49 @@
+import ./helpers { moth_exons, moth_folds }
+
+const magnet = Magnet(moth_exons)
+
+// Clicks the middle of each letter, in the view from `first` to `last` across 1,000 pixels.
+fn click_on(letters: [Int], first: Int, last: Int, shrunk_by: F64) -> List<Int> {
+  axis = Frozen.of(shrink(moth_folds, shrunk_by))
+  stretch = Stretch { from: F64(first), to: F64(last + 1) }
+  frame = Frame(axis, stretch, 1000.0)
+  letters.map(letter => Int(magnet.letter_near(axis, stretch, 1000.0, frame.center_of(letter))))
+}
+
+// GLOW6's first gap is between 1,842,924 and 1,843,600.
+const by_the_gap = [1_842_917, 1_842_918, 1_842_925, 1_842_930, 1_842_931, 1_843_599, 1_843_601]
+
+test "at a pixel to a letter, an exon's end catches from six letters away on either side" {
+  expect click_on(by_the_gap, 1_842_701, 1_843_700, each(0.0, 0.5, 1.0))
+    == [1_842_917, 1_842_924, 1_842_924, 1_842_924, 1_842_931, 1_843_600, 1_843_600]
+}
+
+test "nothing catches in a view whose letters can be read once the gaps are shrunk" {
+  expect click_on(by_the_gap, 1_842_901, 1_843_620, each(0.0, 0.5, 1.0)) == by_the_gap
+}
+
+test "nothing catches close up, or from so far that no exons are drawn" {
+  (first, last) = each((1_842_801, 1_843_000), (1_700_001, 2_000_000))
+  expect click_on([1_842_923, 1_842_925], first, last, each(0.0, 1.0)) == [1_842_923, 1_842_925]
+}
+
+test "around any exon and at any zoom, clicking the same letters gives the same ends" (
+  pick: u16,
+  left: u8,
+  right: u8,
+  stage: u8,
+) {
+  exon = moth_exons[Int(pick) % moth_exons.size]
+  for scale in [1, 4, 16, 100, 1000] {
+    (first, last) = (
+      max(exon.start - Int(left) * scale, 1),
+      min(exon.end + Int(right) * scale, chromosome_length),
+    )
+    letters = [-40, -9, -3, -1, 0, 1, 3, 9, 40]
+      .flat_map(away => [exon.start + away, exon.last() + away])
+      .filter(letter => first <= letter <= last)
+    for shrunk_by in [F64(stage) / 255.0, 1.0] {
+      expect click_on(letters, first, last, shrunk_by) == click_on(letters, first, last, 0.0)
+    }
+  }
+}
