@@ -44,6 +44,8 @@ fn Axis.add_piece(edit self, start: Edge, width: Width) {
 
 // Where the left edge of a letter is.
 pub fn Axis.place_of(self, edge: Edge) -> Int {
+  claim 0 <= result <= edge * full_width
+
   @pieces[@pieces.partition_point(piece => piece.start <= edge) - 1].place_of(edge)
 }
 
@@ -60,5 +62,17 @@ pub proof fn finds_the_letter(axis: Axis, position: Position, place: Int) {
   claim axis.place_of(position) < axis.place_of(position + 1)
   claim if axis.place_of(position) <= place < axis.place_of(position + 1) {
     axis.position_at(place) == position
+  }
+}
+
+// Letters are drawn in their true order.
+pub proof fn keeps_order(axis: Axis, left: Edge, right: Edge) {
+  require left <= right
+  claim axis.place_of(right) - axis.place_of(left) >= right - left
+  decreases right - left
+
+  if left < right {
+    finds_the_letter(axis, left, 0)
+    keeps_order(axis, left + 1, right)
   }
 }

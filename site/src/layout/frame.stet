@@ -1,6 +1,6 @@
 // A frame is the part of an axis that's on the screen. It converts between positions and pixels.
 import ../genetics/span { Edge, Position, Span, chromosome_length, whole_chromosome }
-import ./axis { Axis, full_width }
+import ./axis { Axis, finds_the_letter, full_width, keeps_order }
 
 const widest_letter_pixels = 36.0
 
@@ -119,4 +119,75 @@ fn exact_position(axis: Axis, place: F64) -> F64 {
   letter = letter_at(axis, place)
   (left, right) = (F64(axis.place_of(letter)), F64(axis.place_of(letter + 1)))
   F64(letter) + (place - left) / (right - left)
+}
+
+// Whether `x` is on the screen where a letter is drawn. Rounding may go either way at the letter's
+// very edges, so this leaves out a hundredth of the axis's smallest step.
+pub spec fn Frame.is_on(self, x: F64, letter: Position) -> Bool {
+  hair = 0.01 / @size * @width
+  0.0 <= x <= @width and @x_of(letter) + hair <= x <= @x_of(letter + 1) - hair
+}
+
+// The proofs about rounding cover these views and windows, which are far more than the page needs.
+pub spec fn is_ordinary(stretch: Stretch, width: F64) -> Bool {
+  stretch.from.abs() <= 1e8 and stretch.to.abs() <= 1e8 and 100.0 <= width <= 50_000.0
+}
+
+// A click on the pixels where a letter is drawn gives its true position, on any axis.
+pub proof fn finds_the_clicked_letter(
+  axis: Frozen<Axis>,
+  stretch: Stretch,
+  width: F64,
+  x: F64,
+  letter: Position,
+) {
+  require is_ordinary(stretch, width) and Frame(axis, stretch, width).is_on(x, letter)
+  claim Frame(axis, stretch, width).position_at(x) == letter
+
+  frame = Frame(axis, stretch, width)
+  stays_in_bounds(axis, stretch, width)
+  rounds_little(frame.left, frame.size, width, F64(axis.place_of(letter)), x)
+  rounds_little(frame.left, frame.size, width, F64(axis.place_of(letter + 1)), x)
+  prove F64(axis.place_of(letter)) <= frame.place_at(x) < F64(axis.place_of(letter + 1))
+  finds_by_place(axis, letter, frame.place_at(x))
+}
+
+proof fn finds_by_place(axis: Axis, letter: Position, place: F64) {
+  require F64(axis.place_of(letter)) <= place < F64(axis.place_of(letter + 1))
+  claim letter_at(axis, place) == letter
+
+  keeps_order(axis, letter + 1, whole_chromosome.end)
+  whole = place.floor().to_int_clamped(0, axis.place_of(whole_chromosome.end) - 1)
+  prove axis.place_of(letter) <= whole
+  prove whole < axis.place_of(letter + 1)
+  finds_the_letter(axis, letter, whole)
+}
+
+proof fn stays_in_bounds(axis: Frozen<Axis>, stretch: Stretch, width: F64) {
+  require is_ordinary(stretch, width)
+
+  spec frame = Frame(axis, stretch, width)
+  claim 0.0 <= frame.left <= 2.5e9 and 1000.0 <= frame.size <= 2.5e9
+
+  keeps_order(axis, 1, whole_chromosome.end)
+  prove exact_place(axis, stretch.from).abs() <= 1e20
+  prove exact_place(axis, stretch.to).abs() <= 1e20
+  prove 2e6 <= frame.axis_size() <= 2.41e9
+  prove 1000.0 <= frame.size_for(widest_letter_pixels) <= 2e6
+  prove 1000.0 <= frame.size <= frame.axis_size()
+  prove 0.0 <= frame.axis_size() - frame.size <= 2.5e9
+  prove (
+    (exact_place(axis, stretch.from) + exact_place(axis, stretch.to)) / 2.0 - frame.size / 2.0
+  ).abs() <= 1e21
+  prove 0.0 <= frame.left
+}
+
+proof fn rounds_little(left: F64, size: F64, width: F64, place: F64, x: F64) {
+  require 0.0 <= left <= 2.5e9 and 1000.0 <= size <= 2.5e9 and 0.0 <= place <= 2.5e9
+  require 100.0 <= width <= 50_000.0 and 0.0 <= x <= width
+
+  spec edge = (place - left) / size * width
+  spec hair = 0.01 / size * width
+  claim if edge + hair <= x { left + x / width * size >= place }
+  claim if x <= edge - hair { left + x / width * size < place }
 }

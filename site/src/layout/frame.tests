@@ -33,3 +33,20 @@ test "the full letters are those in view that aren't shrunk" (start: u16) {
   expect frame.full_letters().map(position => Int(position))
     == List.filled_by(visible.size(), i => visible.start + i).filter(at => not frame.is_shrunk(at))
 }
+
+test "a click anywhere on a letter finds it, at any zoom and stage of shrinking" (
+  first: Position,
+  size: u16,
+  stage: u8,
+) {
+  for scale in [0, 1, 40] {
+    frame = showing(first, first + Int(size) * scale, shrunk_by: F64(stage) / 255.0)
+    visible = frame.visible()
+    for letter in visible.start..visible.end by max(visible.size() / 50, 1) {
+      (left, right) = (frame.x_of(letter), frame.x_of(letter + 1))
+      for part in [0.001, 0.5, 0.9999] {
+        expect frame.position_at(left + part * (right - left)) == letter
+      }
+    }
+  }
+}

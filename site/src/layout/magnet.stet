@@ -2,7 +2,7 @@
 // That goes by true positions, and never by how far the gaps are shrunk just now.
 import ../genetics/span { Position, Span, chromosome_length }
 import ./axis { Axis }
-import ./frame { Frame, Stretch }
+import ./frame { Frame, Stretch, finds_the_clicked_letter, is_ordinary }
 import ./shrink { find_folds, shrink }
 
 const reach_pixels = 6.0
@@ -11,6 +11,14 @@ pub type Magnet { ends: List<Position>, open: Frozen<Axis>, shrunk: Frozen<Axis>
 
 // It takes every exon, from left to right.
 pub fn Magnet.new(exons: [Span]) -> Magnet {
+  claim every exon in exons {
+    result.ends.has(exon.start) and result.ends.has(exon.end - 1)
+  }
+
+  claim every end in result.ends {
+    any exon in exons { end == exon.start or end == exon.end - 1 }
+  }
+
   var ends = List<Position>()
   for exon in exons {
     ends.push(exon.start)
@@ -40,8 +48,58 @@ fn Magnet.reach(self, stretch: Stretch, width: F64) -> Int {
 }
 
 fn Magnet.pull(self, position: Position, reach: Int) -> Position {
+  // The tape only ever moves to an exon's end that's in reach, and then to the nearest.
+  claim result == position or (@ends.has(result) and (result - position).abs() <= reach)
+  claim every end in @ends {
+    if (end - position).abs() <= reach {
+      @ends.has(result) and (result - position).abs() <= (end - position).abs()
+    }
+  }
+
   match @ends.min_by(end => (end - position).abs()) {
     some(end) if (end - position).abs() <= reach => end
     else => position
   }
+}
+
+// Two axes draw the same view, with the gaps shrunk by any two amounts. A click anywhere on the
+// same letter puts the tape's end at the same position in both, so a tape has the same length in
+// both.
+pub proof fn shrinking_keeps_the_ends(
+  magnet: Magnet,
+  stretch: Stretch,
+  width: F64,
+  letter: Position,
+  axis: Frozen<Axis>,
+  x: F64,
+  other_axis: Frozen<Axis>,
+  other_x: F64,
+) {
+  require is_ordinary(stretch, width)
+  require Frame(axis, stretch, width).is_on(x, letter)
+  require Frame(other_axis, stretch, width).is_on(other_x, letter)
+  claim magnet.letter_near(axis, stretch, width, x)
+    == magnet.letter_near(other_axis, stretch, width, other_x)
+
+  finds_the_clicked_letter(axis, stretch, width, x, letter)
+  finds_the_clicked_letter(other_axis, stretch, width, other_x, letter)
+}
+
+// The tape never jumps away from a letter that can be read, with the gaps open or shrunk.
+pub proof fn takes_a_readable_letter(
+  magnet: Magnet,
+  is_shrunk: Bool,
+  stretch: Stretch,
+  width: F64,
+  x: F64,
+) {
+  require is_ordinary(stretch, width)
+
+  spec shown = if is_shrunk { magnet.shrunk } else { magnet.open }
+  spec drawn = Frame(shown, stretch, width)
+  claim if drawn.detail() == :letters and magnet.letter_near(shown, stretch, width, x) returns end {
+    end == drawn.position_at(x)
+  }
+
+  prove if drawn.detail() == :letters { magnet.reach(stretch, width) == 0 } by { cases is_shrunk }
 }

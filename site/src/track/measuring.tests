@@ -47,6 +47,13 @@ test "the tape still catches on the exons when shrinking brings their triplets i
   expect measure_into_gap(tab, 2.0) == reading
 }
 
+test "the tape takes a readable letter as it's clicked, even beside a shrunk gap" {
+  tab = open_tab("/?view=1842901-1843620&gaps=shrunk")
+  click(tab, "Measure")
+  expect tab.count(css(".letter")) > 0
+  expect measure_into_gap(tab, 2.0) == "1,842,925 and 1,843,599 are 674 letters apart."
+}
+
 test "the tape follows the pointer, and can be dragged along and laid backward" {
   tab = open_tab("/?view=1001-1064")
   tab.click("Measure")
