@@ -25,6 +25,12 @@ pub table Strand | arrow: Str | step: Int | way: Str {
 
 // What this strand has where the forward strand has `base`. It also converts the other way.
 pub fn Strand.read(self, base: Base) -> Base {
+  claim if self == :forward {
+    result == base
+  } else {
+    (base, result) is (:a, :t) | (:t, :a) | (:c, :g) | (:g, :c)
+  }
+
   if self == :forward { base } else { partner(base) }
 }
 

@@ -1,6 +1,6 @@
 // The chromosome's letters. Most of them follow from their position, so only the few that were
 // written on purpose take any room.
-import ./bases { Base, Strand }
+import ./bases { Base, Strand, partner }
 import ./exons { Exons }
 
 pub type Dna { written: Map<Int, Base> }
@@ -13,6 +13,9 @@ pub fn Dna.letter(self, strand: Strand, position: Int) -> Base {
 
 pub fn Dna.write(edit self, strand: Strand, position: Int, base: Base) {
   claim @letter(strand, position) == base
+  claim every other: Int {
+    other == position or @letter(strand, other) == (old self).letter(strand, other)
+  }
 
   @written[position] = strand.read(base)
 }
@@ -33,4 +36,8 @@ fn filler(position: Int) -> Base {
   bits = (bits ^ (bits >> 16)) *% 0x85ebca6b
   bits = (bits ^ (bits >> 13)) *% 0xc2b2ae35
   Base.all[Int(bits >> 30)]
+}
+
+pub proof fn strands_are_partners(dna: Dna, position: Int) {
+  claim dna.letter(:reverse, position) == partner(dna.letter(:forward, position))
 }

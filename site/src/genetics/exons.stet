@@ -12,6 +12,9 @@ pub type Exons {
   claim @size == @spans.sum(exon => exon.size())
 
 pub fn Exons.of(strand: Strand, take spans: List<Span>) -> Exons? {
+  claim (result is none) == ((old spans).is_empty() or not are_in_order(old spans))
+  claim if result is some(exons) { exons.strand == strand and exons.spans == old spans }
+
   if spans.is_empty() or not are_in_order(spans) { return none }
   size = spans.sum(exon => exon.size())
   Exons { strand, spans, size }
@@ -26,7 +29,24 @@ pub fn Exons.extent(self) -> Span {
 
 // The gaps between the exons, from left to right.
 pub fn Exons.gaps(self) -> List<Span> {
+  claim never panics
+  claim result.size == @spans.size - 1
+  claim every i in 0..result.size {
+    result[i].start == @spans[i].end and result[i].end == @spans[i + 1].start
+  }
+
   List.filled_by(@spans.size - 1, i => Span { start: @spans[i].end, end: @spans[i + 1].start })
+}
+
+// Whether a letter lies between the exon at `index` and the next.
+pub spec fn Exons.is_in_gap(self, index: Int, position: Int) -> Bool {
+  0 <= index < @spans.size - 1 and @spans[index].end <= position < @spans[index + 1].start
+}
+
+// Whether it's one of the first two or the last two letters of that gap.
+pub spec fn Exons.is_signal(self, index: Int, position: Int) -> Bool {
+  @is_in_gap(index, position)
+    and (position - @spans[index].last() <= 2 or @spans[index + 1].start - position <= 2)
 }
 
 // The exons as they'd be if the gap after the one at `index` weren't cut out.

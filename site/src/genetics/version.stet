@@ -16,8 +16,9 @@ pub type Version {
 
 // Reads the joined exons from their first ATG. It's none if there's no ATG, or no stop after it.
 pub fn Version.find(name: Str, take exons: Exons, dna: Dna) -> Version? {
+  claim if result is some(found) { found.exons == old exons and found.works_on(dna) }
   claim if result is some(found) {
-    found.starts_on(dna) and found.protein(dna).size == found.protein_size()
+    every at in 0..found.lead { not is_start(dna.join(found.exons), at) }
   }
 
   message = dna.join(exons)
@@ -28,11 +29,21 @@ pub fn Version.find(name: Str, take exons: Exons, dna: Dna) -> Version? {
 }
 
 fn find_start(message: [Base]) -> Size? {
+  claim if result is some(at) { is_start(message, at) }
+  claim every at in 0..(result else message.size) { not is_start(message, at) }
+
   for at in 0..message.size - 2 {
     if decode(message[at], message[at + 1], message[at + 2]) == :met { return at }
   }
 
   none
+}
+
+spec fn is_start(message: [Base], at: Int) -> Bool {
+  0 <= at < message.size - 2
+    and message[at] == :a
+    and message[at + 1] == :t
+    and message[at + 2] == :g
 }
 
 pub fn Version.strand(self) -> Strand { @exons.strand }
@@ -54,6 +65,17 @@ pub fn Version.to_coding(self, position: Int) -> Int? {
   if 1 <= coding <= @coding_size { coding } else { none }
 }
 
+// These two go by the direction of reading, and hold of letters outside the exons too.
+pub spec fn Version.is_before_start(self, position: Int) -> Bool {
+  start = @to_chromosome(1)
+  if @strand() == :forward { position < start } else { position > start }
+}
+
+pub spec fn Version.is_after_stop(self, position: Int) -> Bool {
+  stop = @to_chromosome(@coding_size)
+  if @strand() == :forward { position > stop } else { position < stop }
+}
+
 // What a letter is to a version. A gap is known by its index from the left.
 pub type Role =
   | outside
@@ -64,6 +86,21 @@ pub type Role =
   | after_stop
 
 pub fn Version.role_of(self, position: Int) -> Role {
+  spec is_in_exon = @exons.has(position)
+  claim never panics
+  claim (result == :outside) == not @exons.extent().has(position)
+  claim (result == :before_start) == (is_in_exon and @is_before_start(position))
+  claim (result == :after_stop) == (is_in_exon and @is_after_stop(position))
+  claim every coding: Int {
+    (result == :coding(coding)) == (@to_coding(position) == coding)
+  }
+
+  claim every gap: Int {
+    (result == :splice_signal(gap)) == @exons.is_signal(gap, position)
+  }
+
+  proof keeps_order(@exons, position, @to_chromosome(1))
+  proof keeps_order(@exons, @to_chromosome(@coding_size), position)
   if @to_coding(position) is some(coding) { return :coding(coding) }
   if @exons.offset_of(position) is some(offset) {
     return if offset < @lead { :before_start } else { :after_stop }
@@ -108,6 +145,11 @@ pub fn Version.protein(self, dna: Dna) -> List<Amino> { translate(dna.join(@exon
 // Whether the version has an ATG where it starts, on this DNA.
 pub spec fn Version.starts_on(self, dna: Dna) -> Bool {
   amino_at(dna.join(@exons)[@lead..], 0) == :met
+}
+
+// Whether it also has its first stop where it ends, as it does on the DNA that it was found on.
+pub spec fn Version.works_on(self, dna: Dna) -> Bool {
+  @starts_on(dna) and @protein(dna).size == @protein_size()
 }
 
 // A coding position leads to a letter of an exon, which leads back to it. That's the letter which
