@@ -1,14 +1,20 @@
 // What changing one letter does to a version's protein.
-import ./bases { Base, Strand }
-import ./code { Amino, amino_at, translate }
+import ./bases { Base, Strand, partner }
+import ./code { Amino, amino_at, decode, translate }
 import ./dna { Dna }
-import ./exons { Exons }
+import ./exons { Exons, kept_gap_moves_the_rest }
 import ./version { Version, triplet_of }
 
 // `to` is the forward strand's new letter. The reverse strand gets its partner.
 pub data Change { position: Int, to: Base }
 
 pub fn Change.letter(self, dna: Dna, strand: Strand, position: Int) -> Base {
+  claim if position == @position {
+    result == if strand == :forward { @to } else { partner(@to) }
+  }
+
+  claim if position != @position { result == dna.letter(strand, position) }
+
   if position == @position { strand.read(@to) } else { dna.letter(strand, position) }
 }
 
@@ -37,14 +43,57 @@ pub fn compare(before: [Amino], after: [Amino]) -> Verdict {
 // Makes the whole protein again from the changed chromosome. A gap whose splice signal is broken
 // stays in the message, and without its ATG a version makes no protein.
 pub fn Change.protein(self, dna: Dna, version: Version) -> List<Amino> {
-  exons = match version.role_of(@position) {
-    :splice_signal(gap) if @to != dna.letter(:forward, @position) => version.exons.keeping_gap(gap)
-    else => version.exons
+  spec joined = @splice(dna, version)
+  spec start = joined.read_before(version.to_chromosome(1))
+  spec triplets = (joined.size - start) / 3
+  claim never panics except ["deep recursion"]
+  claim result.is_empty() == (@read_at(dna, joined, start) != :met)
+  claim result.size <= triplets
+  claim every i in 0..result.size {
+    result[i] == @read_at(dna, joined, start + 3 * i) and result[i] != :stop
+  }
+
+  claim if 0 < result.size < triplets { @read_at(dna, joined, start + 3 * result.size) == :stop }
+
+  exons = @splice(dna, version)
+  prove triplets >= 1 by {
+    if version.role_of(@position) is :splice_signal(gap) {
+      kept_gap_moves_the_rest(version.exons, gap, version.to_chromosome(1))
+    }
   }
 
   lead = exons.offset_of(version.to_chromosome(1)) else panic("the start is always in an exon")
   message = @join(dna, exons)
   if amino_at(message[lead..], 0) == :met { translate(message[lead..]) } else { [] }
+}
+
+// What the three letters from an offset in the message stand for, after the change.
+pub spec fn Change.read_at(self, dna: Dna, exons: Exons, offset: Int) -> Amino {
+  decode(
+    @letter(dna, exons.strand, exons.position_of(offset)),
+    @letter(dna, exons.strand, exons.position_of(offset + 1)),
+    @letter(dna, exons.strand, exons.position_of(offset + 2)),
+  )
+}
+
+// The pieces that are joined into the message, after the change.
+fn Change.splice(self, dna: Dna, version: Version) -> Exons {
+  spec usual = version.exons
+  claim never panics
+  claim result.strand == usual.strand
+  claim if every gap in 0..usual.spans.size { not @breaks(dna, usual, gap) } { result == usual }
+  claim every gap in 0..usual.spans.size {
+    if @breaks(dna, usual, gap) { result == usual.keeping_gap(gap) }
+  }
+
+  match version.role_of(@position) {
+    :splice_signal(gap) if @to != dna.letter(:forward, @position) => version.exons.keeping_gap(gap)
+    else => version.exons
+  }
+}
+
+spec fn Change.breaks(self, dna: Dna, exons: Exons, gap: Int) -> Bool {
+  exons.is_signal(gap, @position) and @to != dna.letter(:forward, @position)
 }
 
 fn Change.join(self, dna: Dna, exons: Exons) -> List<Base> {

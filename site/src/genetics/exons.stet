@@ -16,6 +16,10 @@ pub fn Exons.of(strand: Strand, take spans: List<Span>) -> Exons? {
   claim if result is some(exons) { exons.strand == strand and exons.spans == old spans }
 
   if spans.is_empty() or not are_in_order(spans) { return none }
+  prove every count in 1..=spans.size {
+    0 <= spans[..count].sum(exon => exon.size()) < spans[count - 1].end
+  }
+
   size = spans.sum(exon => exon.size())
   Exons { strand, spans, size }
 }
@@ -51,6 +55,14 @@ pub spec fn Exons.is_signal(self, index: Int, position: Int) -> Bool {
 
 // The exons as they'd be if the gap after the one at `index` weren't cut out.
 pub fn Exons.keeping_gap(self, index: Int) -> Exons {
+  require 0 <= index < @spans.size - 1
+  claim never panics
+  claim result.strand == @strand
+  claim result.size == @size + @spans[index + 1].start - @spans[index].end
+  claim every position: Int {
+    result.has(position) == (@has(position) or @is_in_gap(index, position))
+  }
+
   var spans = copy @spans
   spans[index].end = @spans[index + 1].end
   spans.remove(index + 1)
@@ -121,4 +133,15 @@ proof fn count_grows(spans: [Span], left: Int, right: Int) {
   }
 
   if spans.size > 0 { count_grows(spans[1..], left, right) }
+}
+
+// A gap that stays in moves just those letters of the message that are read after it.
+pub proof fn kept_gap_moves_the_rest(exons: Exons, index: Int, position: Int) {
+  require 0 <= index < exons.spans.size - 1 and exons.has(position)
+
+  spec gap_start = exons.spans[index].end
+  spec gap_size = exons.spans[index + 1].start - gap_start
+  spec is_read_later = (position >= gap_start) == (exons.strand == :forward)
+  claim exons.keeping_gap(index).read_before(position)
+    == exons.read_before(position) + if is_read_later { gap_size } else { 0 }
 }
