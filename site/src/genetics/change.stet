@@ -2,8 +2,10 @@
 import ./bases { Base, Strand, partner }
 import ./code { Amino, amino_at, decode, translate }
 import ./dna { Dna }
-import ./exons { Exons, kept_gap_moves_the_rest }
-import ./version { Version, triplet_of }
+import ./exons { Exons, keeps_order, kept_gap_moves_the_rest }
+import ./version { Version, runs_from_start_to_stop, triplet_of }
+
+part proofs/change
 
 // `to` is the forward strand's new letter. The reverse strand gets its partner.
 pub data Change { position: Int, to: Base }
@@ -126,28 +128,5 @@ pub fn Change.quick_verdict(self, dna: Dna, version: Version) -> Verdict {
     }
     :splice_signal(_) => compare(version.protein(dna), @protein(dna, version))
     else => :unchanged
-  }
-}
-
-// A change is never blamed for a protein that it has nothing to do with.
-pub proof fn is_harmless_elsewhere(change: Change, dna: Dna, version: Version) {
-  require version.starts_on(dna) and not version.exons.has(change.position)
-  require version.role_of(change.position) is not :splice_signal(_)
-  claim change.protein(dna, version) == version.protein(dna)
-
-  prove change.join(dna, version.exons) == dna.join(version.exons)
-}
-
-// After a change in an exon, each amino acid still comes from its triplet's three letters, even if
-// the changed one is on the far side of a gap from the others.
-pub proof fn changed_triplet_is_read_as_one(
-  change: Change,
-  dna: Dna,
-  version: Version,
-  number: Int,
-) {
-  require version.exons.has(change.position) and 1 <= number <= version.coding_size / 3
-  claim if change.protein(dna, version).get(number - 1) is some(amino) {
-    amino == change.amino(dna, version, number)
   }
 }

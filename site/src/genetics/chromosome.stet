@@ -24,6 +24,11 @@ pub fn Gene.exon_number(self, position: Int) -> Int? {
 }
 
 pub fn Gene.worst_verdict(self, dna: Dna, change: Change) -> Verdict {
+  claim (result == :unchanged)
+    == every version in @versions { change.quick_verdict(dna, version) == :unchanged }
+  claim (result == :cut_short)
+    == any version in @versions { change.quick_verdict(dna, version) == :cut_short }
+
   var worst = Verdict.unchanged
   for version in @versions {
     verdict = change.quick_verdict(dna, version)

@@ -1,7 +1,7 @@
 // Exons are joined into a message. This converts between a position on the chromosome and an offset
 // in that message, which counts from 0 in the direction of reading.
 import ./bases { Strand }
-import ./span { Span, are_in_order }
+import ./span { Span, are_in_order, chromosome_length }
 
 pub type Exons {
   pub readonly strand: Strand,
@@ -10,6 +10,7 @@ pub type Exons {
 }
   claim @spans.size > 0 and are_in_order(@spans)
   claim @size == @spans.sum(exon => exon.size())
+  claim @spans.size <= @size <= chromosome_length
 
 pub fn Exons.of(strand: Strand, take spans: List<Span>) -> Exons? {
   claim (result is none) == ((old spans).is_empty() or not are_in_order(old spans))

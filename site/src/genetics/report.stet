@@ -8,6 +8,11 @@ import ./version { Version, triplet_of }
 pub data Report { before: List<Amino>, after: List<Amino>, verdict: Verdict }
 
 pub fn Report.new(dna: Dna, version: Version, change: Change?) -> Report {
+  claim result.before == version.protein(dna)
+  claim result.after
+    == if change is some(made) { made.protein(dna, version) } else { result.before }
+  claim result.verdict == compare(result.before, result.after)
+
   before = version.protein(dna)
   after = change?.protein(dna, version) else before
   Report { verdict: compare(before, after), before, after }

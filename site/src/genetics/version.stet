@@ -189,3 +189,14 @@ pub proof fn triplet_is_read_as_one(version: Version, dna: Dna, number: Int) {
     amino == version.amino(dna, number)
   }
 }
+
+// The usual protein has an amino acid for every triplet from the ATG up to the stop.
+pub proof fn runs_from_start_to_stop(version: Version, dna: Dna) {
+  require version.works_on(dna)
+
+  spec protein = version.protein(dna)
+  claim version.amino(dna, 1) == :met and version.amino(dna, protein.size + 1) == :stop
+  claim every i in 0..protein.size {
+    protein[i] == version.amino(dna, i + 1) and protein[i] != :stop
+  }
+}

@@ -1,0 +1,134 @@
+// What a student can rely on, for each kind of change.
+part of change
+
+// A change is never blamed for a protein that it has nothing to do with.
+pub proof fn is_harmless_elsewhere(change: Change, dna: Dna, version: Version) {
+  require version.starts_on(dna) and not version.exons.has(change.position)
+  require version.role_of(change.position) is not :splice_signal(_)
+  claim change.protein(dna, version) == version.protein(dna)
+
+  prove change.join(dna, version.exons) == dna.join(version.exons)
+}
+
+// After a change in an exon, each amino acid still comes from its triplet's three letters, even if
+// the changed one is on the far side of a gap from the others.
+pub proof fn changed_triplet_is_read_as_one(
+  change: Change,
+  dna: Dna,
+  version: Version,
+  number: Int,
+) {
+  require version.exons.has(change.position) and 1 <= number <= version.coding_size / 3
+  claim if change.protein(dna, version).get(number - 1) is some(amino) {
+    amino == change.amino(dna, version, number)
+  }
+}
+
+// Nothing before the start or after the stop matters, even if it leaves a gap in the message.
+pub proof fn is_harmless_outside_the_triplets(change: Change, dna: Dna, version: Version) {
+  require version.works_on(dna)
+  require version.is_before_start(change.position) or version.is_after_stop(change.position)
+  claim change.protein(dna, version) == version.protein(dna)
+
+  joined = change.splice(dna, version)
+  start = joined.read_before(version.to_chromosome(1))
+  stays_in_step(change, dna, version, version.coding_size)
+  prove every i in 0..version.coding_size / 3 {
+    change.read_at(dna, joined, start + 3 * i) == version.amino(dna, i + 1)
+  } by {
+    stays_in_step(change, dna, version, 3 * i + 1)
+    stays_in_step(change, dna, version, 3 * i + 2)
+    stays_in_step(change, dna, version, 3 * i + 3)
+  }
+
+  runs_from_start_to_stop(version, dna)
+}
+
+proof fn stays_in_step(change: Change, dna: Dna, version: Version, coding: Int) {
+  require version.is_before_start(change.position) or version.is_after_stop(change.position)
+  require 1 <= coding <= version.coding_size
+
+  spec joined = change.splice(dna, version)
+  spec first = version.to_chromosome(1)
+  spec position = version.to_chromosome(coding)
+  spec offset = joined.read_before(first) + coding - 1
+  claim 0 <= offset < joined.size and joined.position_of(offset) == position
+  claim position != change.position
+
+  last = version.to_chromosome(version.coding_size)
+  keeps_order(version.exons, position, first)
+  keeps_order(version.exons, last, position)
+  if version.role_of(change.position) is :splice_signal(gap) {
+    kept_gap_moves_the_rest(version.exons, gap, first)
+    kept_gap_moves_the_rest(version.exons, gap, position)
+  }
+
+  prove joined.offset_of(position) == offset
+  keeps_order(joined, position, joined.position_of(offset))
+}
+
+// A change to a triplet is silent, loses the start, makes a stop, loses the stop or swaps one amino
+// acid. None of that depends on whether the triplet is split between exons.
+pub proof fn changes_one_triplet(change: Change, dna: Dna, version: Version, coding: Int) {
+  require version.works_on(dna) and version.to_coding(change.position) == coding
+
+  spec number = triplet_of(coding)
+  spec was = version.amino(dna, number)
+  spec now = change.amino(dna, version, number)
+  spec before = version.protein(dna)
+  spec after = change.protein(dna, version)
+  spec is_start_lost = number == 1 and now != was
+  claim if now == was { after == before }
+  claim after.is_empty() == is_start_lost
+  claim if now == :stop { after.size == number - 1 }
+  claim if was == :stop and now != :stop { after.size > before.size }
+  claim if was != :stop and now != :stop and not is_start_lost { after.size == before.size }
+  claim every i in 0..min(before.size, after.size) {
+    after[i] == if i + 1 == number { now } else { before[i] }
+  }
+
+  runs_from_start_to_stop(version, dna)
+  prove change.splice(dna, version) == version.exons
+  prove every i in 0..version.coding_size / 3 {
+    change.read_at(dna, version.exons, version.lead + 3 * i)
+      == if i + 1 == number { now } else { version.amino(dna, i + 1) }
+  }
+
+  prove change.read_at(dna, version.exons, version.lead) == if number == 1 { now } else { :met }
+  prove change.read_at(dna, version.exons, version.lead + 3 * (number - 1)) == now
+  prove if number <= before.size {
+    was != :stop and change.read_at(dna, version.exons, version.lead + 3 * before.size) == :stop
+  }
+
+  prove version.exons.read_before(version.to_chromosome(1)) == version.lead
+  prove if 0 < after.size <= before.size {
+    change.read_at(dna, version.exons, version.lead + 3 * after.size) == :stop
+  }
+
+  prove if after.size < before.size {
+    before[after.size] != :stop and version.amino(dna, after.size + 1) != :stop
+  }
+
+  prove if after.size > before.size {
+    after[before.size] != :stop
+      and change.read_at(dna, version.exons, version.lead + 3 * before.size) != :stop
+  }
+
+  prove if after.size >= number { after[number - 1] == now and now != :stop }
+  prove if now == was { after.size == before.size }
+}
+
+// The preview squares have the verdict that making the whole protein again would give.
+pub proof fn quick_verdict_agrees(change: Change, dna: Dna, version: Version) {
+  require version.works_on(dna)
+  claim change.quick_verdict(dna, version)
+    == compare(version.protein(dna), change.protein(dna, version))
+
+  runs_from_start_to_stop(version, dna)
+  match version.role_of(change.position) {
+    :coding(coding) => changes_one_triplet(change, dna, version, coding)
+    :before_start | :after_stop => is_harmless_outside_the_triplets(change, dna, version)
+    :outside | :in_gap => is_harmless_elsewhere(change, dna, version)
+    :splice_signal(_) => {}
+  }
+}
