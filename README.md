@@ -53,6 +53,8 @@ draws or does with a gesture are tested, not proved.
 - If the GT or AG at the end of a gap is changed, the gap stays in the message. If the starting ATG
   is changed, there's no protein, which counts as cut short. A longer protein counts as altered.
   A change never makes a new start or a new splice signal. Real cells are less tidy.
+- If a gap stays in the middle of a split start or stop, its letters are read like any others. So
+  AT and the G of the gap's GT still start a protein, at the usual A.
 - Neighboring letters are 1 apart, so the letters on either side of a gap of 100 are 101 apart.
 - The tape catches on an exon's end from as many letters away as fill 6 pixels with the gaps open,
   whichever way the switch is. Nothing catches in a view whose letters can be read with the gaps

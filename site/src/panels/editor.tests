@@ -72,3 +72,32 @@ test "taps lead from the whole chromosome to a gene, and then to a letter" {
   expect text_of(tab, ".picker h2") == "Letter 29,769" and location(tab) == "29,740 – 29,798"
   expect tab.has_text(css(".outcomes"), "between genes")
 }
+
+test "a card shows a split start that's lost beyond its gap" {
+  tab = open_tab("/?letter=1947245&to=a")
+  expect text_of(tab, ".verdict") == "Altered | Cut short"
+  expect tab.texts(css(".outcome:nth-child(2) > *"))[1..] == [
+    "Exon 3 · c.3 · triplet 1",
+    "AT⋯G Met → AT⋯A Ile",
+    "Read as one across a gap of 2,195 letters.",
+    "Start lost: without ATG, the protein isn't begun.",
+    "0 of 59 amino acids",
+  ]
+}
+
+test "a card shows a split stop that's lost, and one that its broken gap spells again" {
+  tab = open_tab("/?letter=129874&to=c")
+  expect text_of(tab, ".verdict") == "Unchanged | Unchanged | Altered"
+  expect tab.texts(css(".outcome:nth-child(3) > *"))[1..] == [
+    "Exon 5 · c.326 · triplet 109",
+    "T⋯AA Stop → T⋯CA Ser",
+    "Read as one across a gap of 2,526 letters.",
+    "Stop lost: reading runs on past the usual end.",
+    "114 amino acids, up from 108",
+  ]
+
+  tab.visit("/?letter=132399&to=a")
+  expect text_of(tab, ".outcome:nth-child(3) .verdict") == "Unchanged"
+  expect text_of(tab, ".outcome:nth-child(3) .reason")
+    == "Splice site lost: the gap's 2,526 letters stay in the message."
+}
