@@ -12,6 +12,7 @@ test "genes are in order, run both ways, and stay out of the centromere" {
   expect Set.of(moth.genes.map(gene => gene.name)).size == moth.genes.size
 }
 
+// This is the `works_on` that the lemmas about a change require.
 test "every version runs from ATG to its only stop, and every gap from GT to AG" {
   for gene in moth.genes {
     expect 1 <= gene.versions.size <= 3
@@ -27,6 +28,20 @@ test "every version runs from ATG to its only stop, and every gap from GT to AG"
   }
 }
 
+// The page finds a letter's gene by its first version, and calls a change harmless if there's none.
+test "every version keeps to its gene's strand and exons, and each of those leads back to the gene" {
+  for gene in moth.genes {
+    for version in gene.versions {
+      expect version.strand() == gene.strand()
+      for exon in version.exons.spans {
+        expect gene.exon_spans().has(exon)
+        expect moth.gene_at(exon.start)?.name == gene.name
+          and moth.gene_at(exon.last())?.name == gene.name
+      }
+    }
+  }
+}
+
 test "a full version starts in exon 1 and stops in the last" {
   for gene in moth.genes {
     full = gene.versions[0]
@@ -36,7 +51,7 @@ test "a full version starts in exon 1 and stops in the last" {
 }
 
 test "the quick verdict agrees with the whole protein, in and around the exons of real genes" {
-  gene = moth.genes[each(0..4)]
+  gene = moth.genes[each(0..moth.genes.size)]
   for exon in gene.exon_spans() {
     for version in gene.versions {
       before = version.protein(moth.dna)
