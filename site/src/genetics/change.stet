@@ -49,6 +49,8 @@ pub fn Change.protein(self, dna: Dna, version: Version) -> List<Amino> {
   spec start = joined.read_before(version.to_chromosome(1))
   spec triplets = (joined.size - start) / 3
   claim never panics except ["deep recursion"]
+
+  // It runs from the ATG to the first stop or the end of the message, and leaves nothing out.
   claim result.is_empty() == (@read_at(dna, joined, start) != :met)
   claim result.size <= triplets
   claim every i in 0..result.size {

@@ -85,7 +85,6 @@ pub fn Exons.offset_of(self, position: Int) -> Int? {
   claim if result is some(offset) { offset == @read_before(position) and 0 <= offset < @size }
 
   if not @has(position) { return none }
-  proof count_grows(@spans, position, position)
   @flip(@spans.sum(exon => min(max(position, exon.start), exon.end) - exon.start))
 }
 
@@ -118,22 +117,6 @@ pub proof fn keeps_order(exons: Exons, a: Int, b: Int) {
     (exons.read_before(a) < exons.read_before(b)) == is_read_first
       and (exons.read_before(a) == exons.read_before(b)) == (a == b)
   }
-}
-
-proof fn count_grows(spans: [Span], left: Int, right: Int) {
-  spec is_inside = spans.any(exon => exon.has(left))
-  spec total = spans.sum(exon => exon.size())
-  claim 0 <= letters_left_of(spans, left) <= total
-  claim if is_inside { letters_left_of(spans, left) < total }
-  claim if left <= right {
-    letters_left_of(spans, left) <= letters_left_of(spans, right)
-  }
-
-  claim if is_inside and left < right {
-    letters_left_of(spans, left) < letters_left_of(spans, right)
-  }
-
-  if spans.size > 0 { count_grows(spans[1..], left, right) }
 }
 
 // A gap that stays in moves just those letters of the message that are read after it.

@@ -99,6 +99,7 @@ pub fn Version.role_of(self, position: Int) -> Role {
     (result == :splice_signal(gap)) == @exons.is_signal(gap, position)
   }
 
+  // Offsets in the message are in the same order as letters in the direction of reading.
   proof keeps_order(@exons, position, @to_chromosome(1))
   proof keeps_order(@exons, @to_chromosome(@coding_size), position)
   if @to_coding(position) is some(coding) { return :coding(coding) }

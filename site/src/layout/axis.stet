@@ -71,8 +71,5 @@ pub proof fn keeps_order(axis: Axis, left: Edge, right: Edge) {
   claim axis.place_of(right) - axis.place_of(left) >= right - left
   decreases right - left
 
-  if left < right {
-    finds_the_letter(axis, left, 0)
-    keeps_order(axis, left + 1, right)
-  }
+  if left < right { keeps_order(axis, left + 1, right) }
 }

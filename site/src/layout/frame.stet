@@ -148,7 +148,6 @@ pub proof fn finds_the_clicked_letter(
   stays_in_bounds(axis, stretch, width)
   rounds_little(frame.left, frame.size, width, F64(axis.place_of(letter)), x)
   rounds_little(frame.left, frame.size, width, F64(axis.place_of(letter + 1)), x)
-  prove F64(axis.place_of(letter)) <= frame.place_at(x) < F64(axis.place_of(letter + 1))
   finds_by_place(axis, letter, frame.place_at(x))
 }
 
@@ -182,6 +181,7 @@ proof fn stays_in_bounds(axis: Frozen<Axis>, stretch: Stretch, width: F64) {
   prove 0.0 <= frame.left
 }
 
+// Going from a place to a pixel and back is out by less than a hair.
 proof fn rounds_little(left: F64, size: F64, width: F64, place: F64, x: F64) {
   require 0.0 <= left <= 2.5e9 and 1000.0 <= size <= 2.5e9 and 0.0 <= place <= 2.5e9
   require 100.0 <= width <= 50_000.0 and 0.0 <= x <= width

@@ -81,6 +81,7 @@ pub proof fn shrinking_keeps_the_ends(
   claim magnet.letter_near(axis, stretch, width, x)
     == magnet.letter_near(other_axis, stretch, width, other_x)
 
+  // Both clicks find the letter, and nothing after that depends on the axis.
   finds_the_clicked_letter(axis, stretch, width, x, letter)
   finds_the_clicked_letter(other_axis, stretch, width, other_x, letter)
 }
@@ -100,6 +101,4 @@ pub proof fn takes_a_readable_letter(
   claim if drawn.detail() == :letters and magnet.letter_near(shown, stretch, width, x) returns end {
     end == drawn.position_at(x)
   }
-
-  prove if drawn.detail() == :letters { magnet.reach(stretch, width) == 0 } by { cases is_shrunk }
 }

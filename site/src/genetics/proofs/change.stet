@@ -44,6 +44,7 @@ pub proof fn is_harmless_outside_the_triplets(change: Change, dna: Dna, version:
   runs_from_start_to_stop(version, dna)
 }
 
+// After such a change, each coding letter is as far from the start in the message as it was.
 proof fn stays_in_step(change: Change, dna: Dna, version: Version, coding: Int) {
   require version.is_before_start(change.position) or version.is_after_stop(change.position)
   require 1 <= coding <= version.coding_size
@@ -56,15 +57,18 @@ proof fn stays_in_step(change: Change, dna: Dna, version: Version, coding: Int) 
   claim position != change.position
 
   last = version.to_chromosome(version.coding_size)
+
+  // The letter lies between the start and the stop, so it isn't the changed one.
   keeps_order(version.exons, position, first)
   keeps_order(version.exons, last, position)
+
+  // A gap that stays in moves both the start and the letter, or neither.
   if version.role_of(change.position) is :splice_signal(gap) {
     kept_gap_moves_the_rest(version.exons, gap, first)
     kept_gap_moves_the_rest(version.exons, gap, position)
   }
 
   prove joined.offset_of(position) == offset
-  keeps_order(joined, position, joined.position_of(offset))
 }
 
 // A change to a triplet is silent, loses the start, makes a stop, loses the stop or swaps one amino
@@ -94,6 +98,7 @@ pub proof fn changes_one_triplet(change: Change, dna: Dna, version: Version, cod
       == if i + 1 == number { now } else { version.amino(dna, i + 1) }
   }
 
+  // Only one triplet differs, so reading can end only there, at the usual stop or beyond it.
   prove change.read_at(dna, version.exons, version.lead) == if number == 1 { now } else { :met }
   prove change.read_at(dna, version.exons, version.lead + 3 * (number - 1)) == now
   prove if number <= before.size {
@@ -115,7 +120,6 @@ pub proof fn changes_one_triplet(change: Change, dna: Dna, version: Version, cod
   }
 
   prove if after.size >= number { after[number - 1] == now and now != :stop }
-  prove if now == was { after.size == before.size }
 }
 
 // The preview squares have the verdict that making the whole protein again would give.
