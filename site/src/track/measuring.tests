@@ -54,6 +54,16 @@ test "the tape takes a readable letter as it's clicked, even beside a shrunk gap
   expect measure_into_gap(tab, 2.0) == "1,842,925 and 1,843,599 are 674 letters apart."
 }
 
+test "a tape that's still being stretched catches on an exon too" {
+  tab = open_tab("/?view=1842700-1843700&gaps={each("open", "shrunk")}")
+  click(tab, "Measure")
+  left = extent_of(tab, ":nth-child(1 of .lane) :nth-child(1 of .exon)")
+  right = extent_of(tab, ":nth-child(1 of .lane) :nth-child(2 of .exon)")
+  tap_track(tab, left[0] + left[1] + 2.0)
+  tab.point_at(track, right[0] - 2.0, 150.0)
+  expect text_of(tab, ".tape") == "676 letters apart"
+}
+
 test "the tape follows the pointer, and can be dragged along and laid backward" {
   tab = open_tab("/?view=1001-1064")
   tab.click("Measure")
