@@ -25,27 +25,51 @@ only in Chromium.
 ## The rules that it keeps
 
 **A coding position converts to a chromosome position and back.** This is proved both ways round, on
-both strands and for any exons, and so is that it's the same letter in the joined message as on the
-chromosome. That the reverse strand has the right partner letters is only tested.
+both strands and for any exons. So is that it's the same letter in the joined message as on the
+chromosome, and that the two strands pair A with T and C with G.
 
 **A triplet split between two exons is read as one.** It's proved that reading goes on to the very
 next letter of an exon, however long the gap, and that each amino acid comes from its triplet's
 three letters wherever they lie. That also holds after a letter of an exon is changed.
 
-**Shrinking the gaps never changes a measured distance.** It's proved that, at any stage of
-shrinking, each letter keeps some room on the axis, and that pointing anywhere in the room of two
-letters gives their true distance. Turning pixels into places on the axis, catching on an exon's
-end, and the ruler's marks are only tested.
+**Shrinking the gaps never changes a measured distance.** A tape holds true positions. It's proved
+that:
+
+- At any stage of shrinking, each letter keeps some room, and a click there finds that letter.
+- In the same view, clicking the same letters gives the tape the same ends at any stage of
+  shrinking, even where it catches on an exon.
+- The tape leaves the clicked letter only for the nearest end of an exon that's in reach, and never
+  while letters can be read with the gaps fully open or fully shrunk.
+
+The proofs about clicks are for windows 100 to 50,000 pixels wide. They leave out a sliver at each
+edge of a letter, a 100,000th of a full letter wide, where rounding may go either way. These are
+only tested: how far the catch reaches, which gaps shrink, the ruler's marks, and that the switch
+leaves the view and a laid tape alone.
 
 **The verdict.** The protein is made again from the changed letters, and compared with the usual
-one. It's proved that "unchanged" means that they're the same, that "cut short" means that it's
-shorter, that reading ends at the first stop, and that a change outside a version's exons and splice
-signals leaves its protein alone. These are only tested: the genetic code (against NCBI's table 1),
-finding splice signals, what a lost signal, start or stop does, and that the preview squares agree
-with the full answer.
+one. It's proved that:
 
-The proofs are about calls that return. The invented genes, the explanations, and all that the page
-draws or does with a gesture are tested, not proved.
+- "Unchanged" means that the two are the same, and "cut short" that the new one is shorter.
+- The new protein is empty just when its message has no ATG at the usual start. Otherwise it has
+  every triplet from there to the first stop, or to the end of the message.
+- The splice signals are just the two letters at each end of a gap. Changing one leaves that gap in
+  the message, and no other change leaves any.
+- A change is harmless if it's outside the version's exons and splice signals, or anywhere before
+  its start or after its stop.
+- A change to a triplet alters no other amino acid. A lost start leaves no protein, a new stop ends
+  it there, a lost stop makes it longer, and any other change keeps its length.
+- The verdict for a preview square is the worst that the full answer gives for any version.
+
+The last three are proved for a version that runs from an ATG to its first stop. That all 243 of
+the moth's versions do is tested. These are only tested too: the genetic code (against NCBI's table
+1), finding a letter's gene, turning a chosen letter into a change, and the explanations. A plain
+model that works on text checks the proteins of all 111 genes, for every change to a start, a stop
+or the three letters on each side of an exon's edge.
+
+The proofs are about calls that return, and it's proved that the two conversions and the making of a
+changed protein don't panic, short of running out of stack. Elsewhere, that a position or an index
+is in range may be checked at run time. The invented genes, and all that the page draws or does with
+a gesture, are tested and not proved.
 
 ## What the brief left open
 
@@ -65,8 +89,9 @@ draws or does with a gesture are tested, not proved.
 
 ## The code
 
-In site/src, genetics/ and layout/ have the rules, with no vars or views. state/ has what the page
-remembers, track/ draws the main picture, and panels/ has the tabs below it.
+In site/src, genetics/ and layout/ have the rules, with no vars or views, and genetics/proofs/ has
+the lemmas about a change. state/ has what the page remembers, track/ draws the main picture, and
+panels/ has the tabs below it.
 
 It uses Stet's look, icons, gestures, data tables, tabs, combobox, dialog, toasts, tooltips and
 shortcuts. It leaves out extra/zoomable, which scales one picture both ways, since the track zooms
