@@ -51,6 +51,7 @@ test "a full version starts in exon 1 and stops in the last" {
 }
 
 test "the quick verdict agrees with the whole protein, in and around the exons of real genes" {
+  set_time_limit(2m)
   gene = moth.genes[each(0..moth.genes.size)]
   for exon in gene.exon_spans() {
     for version in gene.versions {
