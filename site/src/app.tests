@@ -57,6 +57,14 @@ test "the switch keeps the same letters in view, even if it's flipped back halfw
   expect location(tab) == before and text_of(tab, ".ruler text") != ruler
 }
 
+test "the switch keeps a region in view at the end of the chromosome" {
+  tab = open_tab("/?view=29679-35471")
+  click(tab, "Region")
+  before = location(tab)
+  click(tab, "Shrink gaps")
+  expect location(tab) == before and text_of(tab, ".segmented [aria-pressed=true]") == "Region"
+}
+
 test "the wheel zooms, and a sideways swipe moves along" {
   tab = open_tab("/?view=10001-11280")
   tab.scroll_by(track, 100.0, 0.0)
