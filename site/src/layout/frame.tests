@@ -27,6 +27,23 @@ test "shrinking keeps the same letters in view" {
     == Span { start: 29_000, end: 70_001 }
 }
 
+test "any view shows just its own letters at any stage of shrinking, unless they're too few" (
+  near: u16,
+  far: Position,
+  reach: u16,
+  stage: u8,
+) {
+  for middle in [1 + Int(near), far, chromosome_length - Int(near)] {
+    (first, last) = (middle - Int(reach), middle + Int(reach))
+    wanted = Span.between(max(first, 1), min(last, chromosome_length))
+    for shrunk_by in [1.0, F64(stage) / 255.0, 0.0] {
+      frame = showing(first, last, shrunk_by: shrunk_by)
+      expect frame.visible().within(wanted) == wanted
+      if frame.can_zoom(2.0) { expect frame.visible() == wanted }
+    }
+  }
+}
+
 test "the full letters are those in view that aren't shrunk" (start: u16) {
   frame = showing(29_000 + Int(start), 29_100 + Int(start), shrunk_by: 1.0)
   visible = frame.visible()
