@@ -109,10 +109,11 @@ fn letter_at(axis: Axis, place: F64) -> Position {
   axis.position_at(place.floor().to_int_clamped(0, axis.place_of(whole_chromosome.end) - 1))
 }
 
+// A position beyond the chromosome is placed at its end, since no axis has room for what's there.
 fn exact_place(axis: Axis, position: F64) -> F64 {
   letter = position.floor().to_int_clamped(1, chromosome_length)
   (left, right) = (F64(axis.place_of(letter)), F64(axis.place_of(letter + 1)))
-  left + (position - F64(letter)) * (right - left)
+  left + (position - F64(letter)).clamp(0.0, 1.0) * (right - left)
 }
 
 fn exact_position(axis: Axis, place: F64) -> F64 {
