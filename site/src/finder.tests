@@ -36,3 +36,13 @@ test "going to a letter in a shrunk gap opens the gaps" {
   go(tab, "1844000")
   expect not tab.is_checked("Shrink gaps") and location(tab) == "1,843,971 – 1,844,029"
 }
+
+test "a second Enter on the way to a letter doesn't choose another" {
+  tab = open_tab("/")
+  tab.type("Go to", "moon5 c.321")
+  tab.press("enter")
+  wait(400ms)
+  tab.press("enter")
+  wait(2s)
+  expect tab.texts(css(".picker h2")) == ["Letter 1,902,713"]
+}
