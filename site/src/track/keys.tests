@@ -40,6 +40,29 @@ test "the tape can be laid without a pointer" {
   expect tab.is_checked("Shrink gaps")
 }
 
+test "every key and zoom button does the same, whether or not the view has come to rest" {
+  set_time_limit(2m)
+  (setup, moving) = each(("escape", "n"), ("escape", "enter"), ("m", "s"))
+  buttons = ["Chromosome", "Region", "Gene", "Letters", "Zoom in", "Zoom out"]
+  index = each(0..commands.size + buttons.size)
+  endings = [3s, 450ms].map(pause => {
+    tab = open_tab("/", browser: "after {pause}")
+    tab.resize(400, 800)
+    press_all(tab, setup)
+    tab.press(moving)
+    wait(pause)
+    match commands.get(index) {
+      some(command) => tab.press(command.keys)
+      none => tab.click(buttons[index - commands.size])
+    }
+
+    wait(3s)
+    (tab.address(), text_of(tab, ".tape-reading"))
+  })
+
+  expect endings[1] == endings[0]
+}
+
 test "the guide lists the keys" {
   tab = open_tab("/")
   tab.click("Guide")
