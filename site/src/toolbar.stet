@@ -20,6 +20,7 @@ live level: Level = match camera.detail {
 }
 
 fn go_to(wanted: Level) {
+  camera.settle()
   chosen = choice.letter?.position
   here = if chosen is some(position) and camera.visible.has(position) {
     position

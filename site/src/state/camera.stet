@@ -9,11 +9,15 @@ import ./timer { Timer }
 
 pub const folds = find_folds(moth.genes.flat_map(gene => gene.exon_spans()))
 
-pub var stretch = Stretch.around(moth.gene_named("GLOW6").extent())
+const first_view = Stretch.around(moth.gene_named("GLOW6").extent())
+
+pub var stretch = first_view
+var flight_target = first_view
 pub var is_shrunk = false
 pub var shrunk_by = 0.0  // This slides between 0 and 1 after the switch is flipped.
 var window_width = Window.size().0
 
+live settled_shrunk_by = if @is_shrunk { 1.0 } else { 0.0 }
 pub live axis = Frozen.of(shrink(folds, @shrunk_by))
 pub live width = F64(max(@window_width, 240))
 pub live frame = Frame(@axis, @stretch, @width)
@@ -57,6 +61,7 @@ pub action fly_to(target: Stretch, milliseconds: F64 = 800.0) {
   restart if running
 
   Window.scroll_into_view("track")  // The flight may have been asked for from far down the page.
+  @flight_target = target
   start = copy @stretch
   timer = await Timer.start(milliseconds)
   while await timer.next() is some(progress) {
@@ -67,14 +72,25 @@ pub action fly_to(target: Stretch, milliseconds: F64 = 800.0) {
   @stretch = target
 }
 
-pub fn zoom_by(scale: F64) { fly_to(@frame.zoomed(scale).stretch(), milliseconds: 250.0) }
+// Skips to the end of any flight or shrinking. A command that goes by what's in view does this
+// first, or it would act on whatever is flying past.
+pub fn settle() {
+  if fly_to.running { jump_to(@flight_target) }
+  shrink_gaps.stop()
+  @shrunk_by = @settled_shrunk_by
+}
+
+pub fn zoom_by(scale: F64) {
+  settle()
+  fly_to(@frame.zoomed(scale).stretch(), milliseconds: 250.0)
+}
 
 pub fn show_gene(gene: Gene) { fly_to(Stretch.around(gene.extent())) }
 
 // A letter in a shrunk gap can't be seen at any zoom, so going to one opens the gaps again.
 pub fn show_letter(position: Position, letter_pixels: F64 = 22.0) {
   if folds.any(fold => fold.has(position)) { shrink_gaps(false) }
-  settled = Frozen.of(shrink(folds, if @is_shrunk { 1.0 } else { 0.0 }))
+  settled = Frozen.of(shrink(folds, @settled_shrunk_by))
   fly_to(Frame(settled, @stretch, @width).around(position, letter_pixels).stretch())
 }
 

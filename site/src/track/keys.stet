@@ -42,6 +42,7 @@ var listener = shortcuts.Listener()
 
 pub fn press(event: KeyEvent) {
   order = @listener.press(event, commands) else return
+  camera.settle()
   match order {
     :left => step(-1)
     :right => step(1)
