@@ -33,6 +33,14 @@ test "the choice stops at the chromosome's first letter" {
   expect text_of(tab, ".picker h2") == "Letter 1"
 }
 
+test "stepping into a shrunk gap opens it, and the step can be taken back" {
+  tab = open_tab("/?view=1842901-1843620&gaps=shrunk&letter=1842932")
+  press_all(tab, "right")
+  expect text_of(tab, ".picker h2") == "Letter 1,842,933" and not tab.is_checked("Shrink gaps")
+  press_all(tab, "left")
+  expect text_of(tab, ".picker h2") == "Letter 1,842,932"
+}
+
 test "the tape can be laid without a pointer" {
   tab = open_tab("/?view=1001-2001")
   press_all(tab, "m enter right enter s")
