@@ -1,5 +1,5 @@
 import test_tabs { BrowserTab, css, open_tab, role, wait }
-import ../helpers { location, text_of, track }
+import ../helpers { extent_of, location, text_of, track }
 
 with test_tabs
 
@@ -39,6 +39,21 @@ test "stepping into a shrunk gap opens it, and the step can be taken back" {
   expect text_of(tab, ".picker h2") == "Letter 1,842,933" and not tab.is_checked("Shrink gaps")
   press_all(tab, "left")
   expect text_of(tab, ".picker h2") == "Letter 1,842,932"
+}
+
+test "each step chooses the next letter and shows it as wide as the last, from any side of a gap" {
+  // These are the stretch before the first gene, and a gap in that gene.
+  fold = camera.folds[each(0, 1)]
+  (arrow, direction, first) = each(("right", 1, fold.start - 2), ("left", -1, fold.end + 1))
+  tab = open_tab("/?view=1-40000&letter={first}&gaps={each("open", "shrunk")}")
+  tab.set_frame_rate(5)
+  tab.click("Letters")
+  for steps in 1..=4 {
+    press_all(tab, arrow)
+    expect text_of(tab, ".picker h2") == "Letter {(first + direction * steps).with_commas()}"
+    ring = extent_of(tab, ".ring")
+    expect 0.0 <= ring[0] <= 1280.0 - 22.0 and ring[1] == 22.0
+  }
 }
 
 test "the tape can be laid without a pointer" {
