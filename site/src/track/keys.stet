@@ -66,7 +66,11 @@ fn step(direction: Int) {
   if choice.letter is some(letter) and camera.letters.has(letter.position) and not tape.is_out {
     position = Position.of(letter.position + direction) else return
     choice.choose(position, strand: letter.strand)
-    camera.center_on(position)
+    if camera.frame.is_shrunk(position) {
+      camera.show_letter(position, letter_pixels: camera.frame.letter_pixels())
+    } else {
+      camera.center_on(position)
+    }
   } else {
     camera.move(0.0, -F64(direction) * camera.width / 10.0, 1.0)
   }
