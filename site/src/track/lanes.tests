@@ -13,6 +13,12 @@ test "each version has a lane, whose gaps keep their true lengths when they're s
   expect text_of(tab, ".gap text") == lengths and tab.count(css(".folds rect")) == 6
 }
 
+test "a gap's length is left out if the edge would cut it" {
+  // Only 22 pixels of the gap of 1,367 letters are in view.
+  tab = open_tab("/?view=1845010-1845650")
+  expect text_of(tab, ":nth-child(1 of .lane) .gap text") == "100 | 1,130"
+}
+
 test "an exon is drawn over its letters, and is taller from the start triplet on" {
   // There are two pixels to a letter. The exon is 1,842,752 to 1,842,924, and ATG is 21 letters in.
   tab = open_tab("/?view=1842701-1843340")

@@ -86,3 +86,14 @@ test "a tape that's put away half laid is forgotten" {
   tab.click("Measure")
   expect text_of(tab, ".tape-reading") == "Click the track where the tape should start."
 }
+
+test "the tape's reading stays whole for as long as any of the tape is in view" {
+  tab = open_tab("/?view=1001-2280")
+  tab.click("Measure")
+  tap_track(tab, 100.0)
+  tap_track(tab, 1200.0)
+  drag_track(tab, 1200.0, 130.0)
+  expect extent_of(tab, ".tape rect") == [0.0, 152.0]
+  drag_track(tab, 400.0, 200.0)
+  expect tab.count(css(".tape")) == 0
+}
