@@ -1,5 +1,5 @@
 import test_tabs { BrowserTab, css, open_tab, wait }
-import ../helpers { extent_of }
+import ../helpers { extent_of, tap_track, track }
 
 with test_tabs
 
@@ -25,4 +25,23 @@ test "a gene's arrow and arrowheads point the way that it's read" {
   tab.visit("/?view=1900944-1907457")
   expect outline(tab, ".reverse .gene path").starts_with("M1280 64H9L0 ")
   expect outline(tab, heads).ends_with("l-4 3.5l4 3.5")
+}
+
+test "the edges never cut a name or a number, as the track slides by at any zoom" {
+  set_time_limit(2m)
+  range = each("1-300000", "1830001-1860000", "1842256-1851196", "1845021-1845036")
+  tab = open_tab("/?view={range}")
+  tab.resize(400, 1200)
+  tab.click("Measure")
+  tap_track(tab, 100.0)
+  tap_track(tab, 160.0)
+  edges = tab.bounding_box(track)
+  for _ in 0..20 {
+    tab.scroll_by(track, 11.0, 0.0)
+    labels = tab.bounding_boxes(css("#track text:not(.letter *, .square *)"))
+    expect not labels.is_empty()
+    for edge in [edges.x, edges.x + edges.width] {
+      expect not labels.any(label => label.x + 1.0 < edge < label.x + label.width - 1.0)
+    }
+  }
 }
