@@ -2,7 +2,7 @@
 import ../genetics/invent { moth }
 import ../genetics/span { Span, chromosome_length }
 import ../state/camera
-import ./shapes { Bar, Caption, across, lanes_top, track_height }
+import ./shapes { Bar, Caption, Label, across, lanes_top, track_height }
 
 const bin_size = 50_000
 const floor = track_height - 10.0
@@ -29,9 +29,7 @@ pub view Density() {
   centromere = across(camera.frame, moth.centromere)
 
   <Caption top={lanes_top}>"Genes in each {bin_size.with_commas()} letters"</Caption>
-  <text class="landmark" x={centromere.middle()} y={floor - 6.0}>
-    {centromere.fitting(["centromere"])}
-  </text>
+  <Label class="landmark" place={centromere} y={floor - 6.0} choices={["centromere"]}/>
   for bin in bins key bin.span.start {
     if bin.count == 0 or not bin.span.overlaps(camera.visible) { continue }
     place = across(camera.frame, bin.span)
@@ -44,7 +42,7 @@ pub view Density() {
         rx="4"
         fill-opacity={0.35 + 0.65 * bin.share}
       />
-      <text x={place.middle()} y={top - 5.0}>{place.fitting(["{bin.count}"])}</text>
+      <Label place={place} y={top - 5.0} choices={["{bin.count}"]}/>
     </g>
   }
 }

@@ -7,7 +7,7 @@ import ../genetics/version { Version }
 import ../layout/tiles { Tile, tiles }
 import ../state/camera
 import ../state/choice
-import ./shapes { Across, Bar, across, lane_height, lanes_top }
+import ./shapes { Across, Bar, Label, across, lane_height, lanes_top }
 
 // These are measured from the top of a lane.
 const box_top = 18.0
@@ -69,7 +69,7 @@ view Gap(gap: Span, step: F64) {
 
   <g class="gap">
     <path d="M{place.left} {line_y}H{place.right}{heads.join("")}"/>
-    <text x={place.middle()} y={line_y + 15.0}>{place.fitting([gap.size().with_commas()])}</text>
+    <Label place={place} y={line_y + 15.0} choices={[gap.size().with_commas()]}/>
   </g>
 }
 
@@ -104,8 +104,10 @@ view Triplet(version: Version, tile: Tile, is_kept: Bool) {
     class.parted={version.is_split(tile.number)}
   >
     <Bar place={place} top={box_top} tall={box_height} rx="3"/>
-    <text x={place.middle()} y={line_y + 4.0}>
-      {place.fitting(["{@amino.short} {tile.number}", "{@amino.short}", "{@amino.letter}"])}
-    </text>
+    <Label
+      place={place}
+      y={line_y + 4.0}
+      choices={["{@amino.short} {tile.number}", "{@amino.short}", "{@amino.letter}"]}
+    />
   </g>
 }

@@ -5,6 +5,7 @@ import ../state/tape
 import ./shapes { band_top, ruler_bottom }
 
 const tape_y = ruler_bottom - 1.0
+const label_width = 152.0
 
 fn describe(measured: Measurement) -> Text {
   distance = measured.distance()
@@ -16,12 +17,13 @@ pub view Tape() {
     ends = [measured.from, measured.to].map(
       end => camera.frame.center_of(end).clamp(-90.0, camera.width + 90.0)
     )
-    middle = (ends[0] + ends[1]) / 2.0
+    if ends.all(x => x < 0.0) or ends.all(x => x > camera.width) { return }
+    left = ((ends[0] + ends[1] - label_width) / 2.0).clamp(0.0, camera.width - label_width)
     <g class="tape">
       <path d="M{ends[0]} {ruler_bottom}V{band_top}M{ends[1]} {ruler_bottom}V{band_top}"/>
       <line x1={ends[0]} x2={ends[1]} y1={tape_y} y2={tape_y}/>
-      <rect x={middle - 76.0} y={tape_y - 10.0} width="152" height="20" rx="10"/>
-      <text x={middle} y={tape_y + 4.0}>{describe(measured)}</text>
+      <rect x={left} y={tape_y - 10.0} width={label_width} height="20" rx="10"/>
+      <text x={left + label_width / 2.0} y={tape_y + 4.0}>{describe(measured)}</text>
     </g>
   }
 }

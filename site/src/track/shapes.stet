@@ -2,6 +2,7 @@
 import ../genetics/bases { Strand }
 import ../genetics/span { Span }
 import ../layout/frame { Frame }
+import ../state/camera
 
 pub const ruler_bottom = 32.0
 pub const strand_height = 22.0
@@ -52,6 +53,15 @@ pub fn Across.arrow(self, strand: Strand, top: F64, height: F64) -> Text {
 
 pub view Bar(place: Across, top: F64, tall: F64, ...rect) {
   <rect x={place.left} y={top} width={place.width()} height={tall} .../>
+}
+
+// The first choice that fits in the part of the place that's on the screen. A number that's cut off
+// by the edge would read as another number.
+pub view Label(place: Across, choices: [Text], ...text) {
+  shown = Across { left: max(place.left, 0.0), right: min(place.right, camera.width) }
+  words = choices.first_where(choice => shown.fits(choice)) else return
+
+  <text x={shown.middle()} ...>{words}</text>
 }
 
 pub view Caption(top: F64, children: view()) {

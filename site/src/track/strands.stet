@@ -3,7 +3,7 @@ import ../genetics/bases { Base, Strand }
 import ../genetics/span { Span }
 import ../state/camera
 import ../state/choice
-import ./shapes { Bar, across, strand_height, strand_top }
+import ./shapes { Bar, Label, across, strand_height, strand_top }
 
 pub view Strands() {
   for strand in Strand.all {
@@ -27,9 +27,7 @@ view GeneArrows(strand: Strand) {
     place = across(camera.frame, gene.extent())
     <g class="gene">
       <path d={place.arrow(strand, top, strand_height)}/>
-      <text x={place.middle()} y={top + 15.0}>
-        {place.fitting([" {gene.name} · {gene.job} ", " {gene.name} "])}
-      </text>
+      <Label place={place} y={top + 15.0} choices={[" {gene.name} · {gene.job} ", " {gene.name} "]}/>
     </g>
   }
 }
