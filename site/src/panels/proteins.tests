@@ -1,5 +1,5 @@
 import test_tabs { css, open_tab }
-import ../helpers { click, text_of }
+import ../helpers { click, location, text_of }
 
 with test_tabs
 
@@ -18,6 +18,16 @@ test "an amino acid leads to the first letter of its triplet" {
   tab.click("Proteins")
   click(tab, css(":nth-child(1 of .protein) button:nth-child(107)"))
   expect text_of(tab, ".picker h2") == "Letter 1,904,363"
+}
+
+test "an amino acid that's read from a gap leads there, and the change is kept" {
+  // GLOW6.1's ATG is at 1,842,773, and with its first gap left in it's read straight on from there.
+  // Its 52nd amino acid happens to be the usual one.
+  (number, range) = each((52, "1,842,897 – 1,842,955"), (85, "1,842,996 – 1,843,054"))
+  tab = open_tab("/?letter=1842926&to=g")
+  tab.click("Proteins")
+  click(tab, css(":nth-child(1 of .protein) button:nth-child({number})"))
+  expect location(tab) == range and tab.address().ends_with("letter=1842926&strand=forward&to=g")
 }
 
 test "amino acids that follow extra ones still lead to their own triplets" {

@@ -56,3 +56,11 @@ test "a lane's label follows the change" {
   tab.visit("/?letter=1842925&to=a")
   expect tab.texts(css(".lane .name"))[0] == "GLOW6.1 → 85 amino acids, down from 291"
 }
+
+test "triplets beyond a stop in a gap are faded, even if the new protein ends like the old" {
+  // SIP5.2 now stops inside the gap, after an amino acid that happens to be its usual last one.
+  last = moth.gene_named("SIP5").versions[1].triplet_positions(99)[0]
+  tab = open_tab("/?view={last - 18}-{last + 18}&letter=405990&to=a")
+  lane = ":nth-child(2 of .lane)"
+  expect tab.count(css("{lane} .last")) == 1 and text_of(tab, "{lane} .triplet:not(.unread)") == ""
+}
