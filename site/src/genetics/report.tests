@@ -1,5 +1,6 @@
 import ./bases { Base }
 import ./helpers { at, sample, small_gene }
+import ./invent { moth }
 
 fn read_out(index: Int, to: Base) -> List<Text> {
   (dna, version) = sample(small_gene, :forward)
@@ -55,4 +56,47 @@ test "so is a change outside the triplets" {
     "A gap between exons",
     "Exon 3 · after the stop",
   ]
+}
+
+// Walks the chromosome from the start, and gives every third letter of those left in the message.
+fn walk(version: Version, changed: Int) -> List<Int> {
+  cut_out = version.exons.gaps()
+    .filter(gap => not [gap.start, gap.start + 1, gap.end - 2, gap.end - 1].has(changed))
+  var position = version.to_chromosome(1), passed = 0, firsts = List<Int>()
+  while version.exons.extent().has(position) {
+    if not cut_out.any(gap => gap.has(position)) {
+      if passed % 3 == 0 { firsts.push(position) }
+      passed += 1
+    }
+
+    position += version.strand().step
+  }
+
+  firsts
+}
+
+test "a triplet is shown as kept just if it's still reached in step, and means the same" {
+  set_time_limit(2m)
+  for version in moth.genes[each(0..moth.genes.size)].versions {
+    usual_firsts = walk(version, 0)
+    usual = version.protein(moth.dna) + [Amino.stop]
+    numbers = Map.of(List.filled_by(usual.size, i => i), i => ((usual_firsts[i], usual[i]), i + 1))
+    by_gaps = version.exons.gaps().flat_map(gap => [gap.start - 1, gap.start, gap.last(), gap.end])
+    for position in by_gaps + [usual_firsts[0], usual_firsts[usual.size - 1]] {
+      firsts = walk(version, position)
+      for to in Base.all.filter(base => base != moth.dna.letter(:forward, position)) {
+        report = Report(moth.dna, version, Change { position, to })
+        (from, until) = report.new_part()
+        var kept = List<Int>()
+        for i, amino in report.after {
+          number = numbers.get((firsts[i], amino))
+          expect (position, to, i, from <= i < until) == (position, to, i, number is none)
+          if number is some(found) { kept.push(found) }
+        }
+
+        if firsts.get(report.after.size) == usual_firsts[usual.size - 1] { kept.push(usual.size) }
+        expect List.filled_by(usual.size, i => i + 1).filter(number => report.keeps(number)) == kept
+      }
+    }
+  }
 }
