@@ -81,7 +81,7 @@ pub spec fn Change.read_at(self, dna: Dna, exons: Exons, offset: Int) -> Amino {
 }
 
 // The pieces that are joined into the message, after the change.
-fn Change.splice(self, dna: Dna, version: Version) -> Exons {
+pub fn Change.splice(self, dna: Dna, version: Version) -> Exons {
   spec usual = version.exons
   claim never panics
   claim result.strand == usual.strand

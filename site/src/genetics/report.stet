@@ -3,9 +3,18 @@ import ./change { Change, Verdict, compare }
 import ./chromosome { Gene }
 import ./code { Amino }
 import ./dna { Dna }
+import ./exons { Exons }
+import ./span { Position }
 import ./version { Version, triplet_of }
 
-pub data Report { before: List<Amino>, after: List<Amino>, verdict: Verdict }
+// Where a triplet that's read begins. It has a number if one of the usual protein's triplets begins
+// there too, and means the same.
+pub data Source { position: Position, usual_number: Int? = none }
+
+pub fn Source.is_new(self) -> Bool { @usual_number is none }
+
+// There's a source for each amino acid of `after`, and then one for its stop if it has one.
+pub data Report { before: List<Amino>, after: List<Amino>, verdict: Verdict, sources: List<Source> }
 
 pub fn Report.new(dna: Dna, version: Version, change: Change?) -> Report {
   claim result.before == version.protein(dna)
@@ -15,31 +24,35 @@ pub fn Report.new(dna: Dna, version: Version, change: Change?) -> Report {
 
   before = version.protein(dna)
   after = change?.protein(dna, version) else before
-  Report { verdict: compare(before, after), before, after }
+  joined = change?.splice(dna, version) else version.exons
+  sources = find_sources(version, joined, before, after)
+  Report { verdict: compare(before, after), before, after, sources }
+}
+
+// This goes by where each triplet is read, since the two proteins may be spelled alike by chance.
+fn find_sources(version: Version, joined: Exons, before: [Amino], after: [Amino]) -> List<Source> {
+  if after.is_empty() { return [] }
+  lead = joined.offset_of(version.to_chromosome(1)) else panic("the start is always in an exon")
+  count = min(after.size + 1, (joined.size - lead) / 3)
+  List.filled_by(count, i => {
+    position = joined.position_of(lead + 3 * i)
+    coding = version.to_coding(position) else return Source { position }
+    number = triplet_of(coding)
+    if coding % 3 != 1 or before.get(number - 1) != after.get(i) { return Source { position } }
+    Source { position, usual_number: number }
+  })
 }
 
 // The indexes in the changed protein at which its new amino acids begin and end.
 pub fn Report.new_part(self) -> (Int, Int) {
-  shared = min(@before.size, @after.size)
-  var head = 0, tail = 0
-  while head < shared and @before[head] == @after[head] { head += 1 }
-
-  // A protein that's cut short has lost its old ending, so any match there is by chance.
-  if @verdict == :cut_short { return (head, @after.size) }
-  while head + tail < shared
-      and @before[@before.size - 1 - tail] == @after[@after.size - 1 - tail] {
-    tail += 1
-  }
-
-  (head, @after.size - tail)
+  sources = @sources[..@after.size]
+  from = sources.find_where(source => source.is_new()) else sources.size
+  (from, from + sources.count(source => source.is_new()))
 }
 
-// Whether a triplet of the usual protein still plays its part. The stop does if the ending is kept.
+// Whether a triplet of the usual protein, or its stop, still plays its part.
 pub fn Report.keeps(self, number: Int) -> Bool {
-  if @verdict == :unchanged { return true }
-  (from, until) = @new_part()
-  ending = @after.size - until
-  number <= from or (ending > 0 and number > @before.size - ending)
+  @sources.any(source => source.usual_number == number)
 }
 
 pub fn Report.length(self) -> Text {

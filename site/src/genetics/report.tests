@@ -89,6 +89,7 @@ test "a triplet is shown as kept just if it's still reached in step, and means t
         (from, until) = report.new_part()
         var kept = List<Int>()
         for i, amino in report.after {
+          expect report.sources[i].position == firsts[i]
           number = numbers.get((firsts[i], amino))
           expect (position, to, i, from <= i < until) == (position, to, i, number is none)
           if number is some(found) { kept.push(found) }

@@ -2,32 +2,30 @@
 import ../genetics/code { Amino, Chemistry }
 import ../genetics/invent { moth }
 import ../genetics/report { Report }
+import ../genetics/span { Position }
 import ../genetics/version { Version }
 import ../state/camera
 import ../state/choice
 
 type Fate = kept | new | lost
 
-// `number` is the triplet that it usually comes from. A new amino acid has none.
-data Bead { amino: Amino, fate: Fate, number: Int? = none }
+// `position` is the first letter of its triplet.
+data Bead { amino: Amino, fate: Fate, position: Position }
 
-fn beads(report: Report) -> List<Bead> {
-  (from, until) = report.new_part()
-  growth = report.after.size - report.before.size
+fn beads(version: Version, report: Report) -> List<Bead> {
   List.filled_by(max(report.before.size, report.after.size), i => {
-    amino = report.after.get(i)
-      else return Bead { amino: report.before[i], fate: :lost, number: i + 1 }
-    if from <= i < until { return Bead { amino, fate: :new } }
-    Bead { amino, fate: :kept, number: if i < from { i + 1 } else { i + 1 - growth } }
+    if report.after.get(i) is some(amino) {
+      source = report.sources[i]
+      Bead { amino, fate: if source.is_new() { :new } else { :kept }, position: source.position }
+    } else {
+      Bead { amino: report.before[i], fate: :lost, position: version.triplet_positions(i + 1)[0] }
+    }
   })
 }
 
-fn show_source(version: Version, bead: Bead) {
-  if bead.number is some(number) {
-    choice.visit(version.triplet_positions(number)[0])
-  } else if choice.letter is some(letter) {
-    camera.show_letter(letter.position)
-  }
+// Choosing a new amino acid's letter would put back the change that makes it.
+fn show_source(bead: Bead) {
+  if bead.fate == :new { camera.show_letter(bead.position) } else { choice.visit(bead.position) }
 }
 
 pub view Proteins() {
@@ -51,12 +49,12 @@ view Protein(version: Version) {
     <h3>{version.name} " " <small class="muted">{@report.length()}</small></h3>
     <div class="beads">
       // Tab would stop at hundreds of these. From the keyboard, the search finds a coding position.
-      for i, bead in beads(@report) key i {
+      for i, bead in beads(version, @report) key i {
         <button
           class="plain amino {bead.amino.chemistry.name} {bead.fate.name}"
           tabindex="-1"
           data-tip="{bead.amino.title} {i + 1}"
-          on.click={show_source(version, bead)}
+          on.click={show_source(bead)}
         >
           {bead.amino.letter}
         </button>
