@@ -36,6 +36,13 @@ pub fn Magnet.letter_near(
   width: F64,
   x: F64,
 ) -> Position {
+  spec clicked = Frame(axis, stretch, width).position_at(x)
+  claim if result != clicked {
+    @ends.has(result)
+      and (result - clicked).abs() <= @reach(stretch, width)
+      and every end in @ends { (result - clicked).abs() <= (end - clicked).abs() }
+  }
+
   @pull(Frame(axis, stretch, width).position_at(x), @reach(stretch, width))
 }
 
