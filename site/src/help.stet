@@ -44,6 +44,7 @@ view Glossary() {
   <p>
     <b>"What's simplified. "</b>
     "A gap whose GT or AG is changed always stays in, and a version that loses its ATG makes "
-    "nothing. A real cell might skip an exon, start elsewhere or destroy the faulty message."
+    "nothing. A change never makes a new start or a new cut. "
+    "A real cell might skip an exon, start elsewhere or destroy the faulty message."
   </p>
 }

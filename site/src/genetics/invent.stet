@@ -103,7 +103,8 @@ fn carve(edit rng: Rng, edit dna: Dna, exons: Exons) {
 
 const stop_triplets: [[Base; 3]; 3] = [[:t, :a, :a], [:t, :a, :g], [:t, :g, :a]]
 
-// This has a stop whichever letter the triplets start from, so reading never runs off the end.
+// This has a stop whichever letter the triplets start from, so reading runs off the end only if a
+// change spoils one of these.
 const backstop: [Base; 11] = [:t, :a, :a, :c, :t, :g, :a, :c, :t, :a, :g]
 
 fn put(edit message: List<Base>, at: Int, bases: [Base]) {
@@ -119,7 +120,7 @@ fn mark_gap(edit dna: Dna, strand: Strand, gap: Span) {
   dna.write(strand, last, :g)
 }
 
-// Tries leaving out each exon but the last, and keeps those tries that still make a fair protein.
+// Tries leaving out each exon but the rightmost, and keeps those that still make a fair protein.
 // One may start at a later ATG, or go out of step and read the same letters as other triplets.
 fn draw_versions(edit rng: Rng, dna: Dna, name: Str, exons: Exons) -> List<Version> {
   full = Version.find("{name}.1", exons, dna) else panic("the gene was carved to work")
