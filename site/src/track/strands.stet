@@ -27,7 +27,11 @@ view GeneArrows(strand: Strand) {
     place = across(camera.frame, gene.extent())
     <g class="gene">
       <path d={place.arrow(strand, top, strand_height)}/>
-      <Label place={place} y={top + 15.0} choices={[" {gene.name} · {gene.job} ", " {gene.name} "]}/>
+      <Label
+        place={place}
+        y={top + 15.0}
+        choices={[" {gene.name} · {gene.job} ", " {gene.name} "]}
+      />
     </g>
   }
 }
