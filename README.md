@@ -12,6 +12,27 @@ only in Chromium.
     stet prove          # proves the claims
     stet release        # writes the site to site/dist
 
+## Questions for the owner
+
+The spec doesn't settle these. To see an example, put its query after the page's address.
+
+1. **Should a new ATG before the start count?** It's "unchanged" now, as in `?letter=1842760&to=a`,
+   though a version's usual start is its first ATG. Reading could begin at the new one instead.
+2. **Is a protein that has lost its ending "cut short", even if it's longer?** When a gap stays in,
+   length alone decides. So `?letter=405990&to=a` is "altered" for SIP5.2, whose last 39 amino acids
+   give way to 64 others.
+3. **Should a message with no stop make a protein?** It's read to its end and called "altered". That
+   happens when FLIT1.3, FROST3.2, FUZZ3.2 or MOLT11.2 loses its stop, as in `?letter=118050&to=c`.
+4. **Should a gap that stays in complete a split ATG?** It does for DUSK11.2 in
+   `?letter=1947243&to=c`. It could count as a lost start. Either way it's "cut short".
+5. **Should the tape catch so far?** It reaches the same letters whichever way the switch is, so in
+   `?view=244059-263358&gaps=shrunk` it can jump over 500 pixels. A shorter reach would hardly catch
+   at all with the gaps open.
+6. **Should the address hold the tape?** A reload loses it now.
+7. **Should the tape have a cursor for the keyboard?** Enter puts an end in the middle of the view.
+   So the keys get no reading until both ends are down, need the search to be sure of a letter, and
+   can't reach the half screen of letters at each end of the chromosome.
+
 ## Using it
 
 - Drag to move, and scroll or pinch to zoom from gene density down to single letters.
@@ -43,8 +64,10 @@ that:
 
 The proofs about clicks are for windows 100 to 50,000 pixels wide. They leave out a sliver at each
 edge of a letter, a 100,000th of a full letter wide, where rounding may go either way. These are
-only tested: how far the catch reaches, which gaps shrink, the ruler's marks, and that the switch
-leaves the view and a laid tape alone.
+only tested: how far the catch reaches, that the tape judges what can be read by the same layouts
+that the track draws, which gaps shrink, the ruler's marks, and that the switch leaves a laid tape
+alone. So is that it leaves the view alone, unless that would zoom in past the limit. Then more
+letters come into view.
 
 **The verdict.** The protein is made again from the changed letters, and compared with the usual
 one. It's proved that:
@@ -62,9 +85,9 @@ one. It's proved that:
 
 The last three are proved for a version that runs from an ATG to its first stop. That all 243 of
 the moth's versions do is tested. These are only tested too: the genetic code (against NCBI's table
-1), finding a letter's gene, turning a chosen letter into a change, and the explanations. A plain
-model that works on text checks the proteins of all 111 genes, for every change to a start, a stop
-or the three letters on each side of an exon's edge.
+1), finding a letter's gene, turning a chosen letter into a change, the explanations, and which
+amino acids are shown as kept or new. A plain model that works on text checks the proteins of all
+111 genes, for every change to a start, a stop or the three letters on each side of an exon's edge.
 
 The proofs are about calls that return, and it's proved that the two conversions and the making of a
 changed protein don't panic, short of running out of stack. Elsewhere, that a position or an index
@@ -79,6 +102,10 @@ a gesture, are tested and not proved.
   A change never makes a new start or a new splice signal. Real cells are less tidy.
 - If a gap stays in the middle of a split start or stop, its letters are read like any others. So
   AT and the G of the gap's GT still start a protein, at the usual A.
+- An amino acid is shown as kept if its triplet begins where one of the usual protein's does, and
+  means the same. Any other is new, even if the two proteins happen to be spelled alike there.
+- While the view is moving, a key or a zoom button skips to the end of the move and acts there. A
+  click on the track is ignored during a flight.
 - Neighboring letters are 1 apart, so the letters on either side of a gap of 100 are 101 apart.
 - The tape catches on an exon's end from as many letters away as fill 6 pixels with the gaps open,
   whichever way the switch is. Nothing catches in a view whose letters can be read with the gaps
