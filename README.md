@@ -12,27 +12,6 @@ only in Chromium.
     stet prove          # proves the claims
     stet release        # writes the site to site/dist
 
-## Questions for the owner
-
-The spec doesn't settle these. To see an example, put its query after the page's address.
-
-1. **Should a new ATG before the start count?** It's "unchanged" now, as in `?letter=1842760&to=a`,
-   though a version's usual start is its first ATG. Reading could begin at the new one instead.
-2. **Is a protein that has lost its ending "cut short", even if it's longer?** When a gap stays in,
-   length alone decides. So `?letter=405990&to=a` is "altered" for SIP5.2, whose last 39 amino acids
-   give way to 64 others.
-3. **Should a message with no stop make a protein?** It's read to its end and called "altered". That
-   happens when FLIT1.3, FROST3.2, FUZZ3.2 or MOLT11.2 loses its stop, as in `?letter=118050&to=c`.
-4. **Should a gap that stays in complete a split ATG?** It does for DUSK11.2 in
-   `?letter=1947243&to=c`. It could count as a lost start. Either way it's "cut short".
-5. **Should the tape catch so far?** It reaches the same letters whichever way the switch is, so in
-   `?view=244059-263358&gaps=shrunk` it can jump over 500 pixels. A shorter reach would hardly catch
-   at all with the gaps open.
-6. **Should the address hold the tape?** A reload loses it now.
-7. **Should the tape have a cursor for the keyboard?** Enter puts an end in the middle of the view.
-   So the keys get no reading until both ends are down, need the search to be sure of a letter, and
-   can't reach the half screen of letters at each end of the chromosome.
-
 ## Using it
 
 - Drag to move, and scroll or pinch to zoom from gene density down to single letters.
@@ -94,12 +73,14 @@ changed protein don't panic, short of running out of stack. Elsewhere, that a po
 is in range may be checked at run time. The invented genes, and all that the page draws or does with
 a gesture, are tested and not proved.
 
-## What the brief left open
+## Other rules and limits
 
 - One letter is changed at a time. Choosing another letter puts the last one back.
 - If the GT or AG at the end of a gap is changed, the gap stays in the message. If the starting ATG
   is changed, there's no protein, which counts as cut short. A longer protein counts as altered.
-  A change never makes a new start or a new splice signal. Real cells are less tidy.
+- A change never makes a new start or a new splice signal, so a new ATG before the usual one leaves
+  the protein unchanged. Real cells are less tidy.
+- A message with no stop is read to its end, and its protein is altered.
 - If a gap stays in the middle of a split start or stop, its letters are read like any others. So
   AT and the G of the gap's GT still start a protein, at the usual A.
 - An amino acid is shown as kept if its triplet begins where one of the usual protein's does, and
@@ -110,6 +91,9 @@ a gesture, are tested and not proved.
 - The tape catches on an exon's end from as many letters away as fill 6 pixels with the gaps open,
   whichever way the switch is. Nothing catches in a view whose letters can be read with the gaps
   shrunk, since a letter that can be read is taken as it's clicked.
+- The address doesn't hold the tape, so a reload loses it.
+- The tape has no cursor for the keyboard. Enter puts an end in the middle of the view, so the keys
+  can't reach the half screen of letters at each end of the chromosome.
 - A gap is long if it has over 100 letters, and the stretches between genes count. Its first and
   last 8 letters never shrink. Going to a letter in the shrunk part turns the switch off.
 - Genes don't overlap, and have up to three versions.
