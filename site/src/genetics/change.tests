@@ -64,6 +64,18 @@ fn try_on_moth(version: Version, position: Int, to: Base) -> (Text, Verdict) {
   (written(change.protein(moth.dna, version)), change.quick_verdict(moth.dna, version))
 }
 
+test "an early stop cuts a protein short, unless all of the usual one comes before it" {
+  // With this gap left in, MOLT1.3 has all of its amino acids and one more before a stop in the
+  // gap.
+  expect moth.gene_named("MOLT1").versions.map(version => try_on_moth(version, 318_620, :t).1)
+    == [:cut_short, :unchanged, :altered]
+
+  // Both proteins are longer. One stops 14 letters before the usual stop, and the other 38 after.
+  wing = moth.gene_named("WING1").versions[0]
+  expect try_on_moth(wing, 263_672, :c).1 == :cut_short
+  expect try_on_moth(wing, 263_729, :a).1 == :altered
+}
+
 const split_start = moth.gene_named("DUSK11").versions[1]
 const split_stop = moth.gene_named("DUSK1").versions[2]
 

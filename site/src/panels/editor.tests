@@ -101,3 +101,14 @@ test "a card shows a split stop that's lost, and one that its broken gap spells 
   expect text_of(tab, ".outcome:nth-child(3) .reason")
     == "Splice site lost: the gap's 2,526 letters stay in the message."
 }
+
+test "a protein that stops early is cut short, even if it's longer" {
+  tab = open_tab("/?letter=1951081&to=a")
+  expect tab.texts(css(".length"))[0] == "152 amino acids, up from 149"
+  expect tab.texts(css(".verdict"))[..2] == ["Cut short", "Cut short"]
+
+  // SIP8.1's bar has the 62 amino acids that it keeps, the 90 that are new and the 87 that it
+  // loses.
+  widths = tab.bounding_boxes(css(".outcome:nth-child(1) .protein-bar i")).map(box => box.width)
+  expect widths.map(width => (width / widths[0] * 62.0).round()) == [62.0, 90.0, 87.0]
+}

@@ -22,3 +22,9 @@ test "the squares are drawn for each letter, and clicking one makes its change" 
   expect tab.texts(css(".spelling"))[..2] == ["CTT Leu", "GTT Val"]
   expect text_of(tab, ".verdict") == "Altered | Altered | Altered"
 }
+
+test "a square shows an early stop as cut short, even if the protein is longer" {
+  // The view's only splice signal is the GT at 1,951,081, and its other letters are in the gap.
+  tab = open_tab("/?view=1951081-1951120")
+  expect tab.texts(css(".square.cut_short")).join("") == "ACTACG"
+}
