@@ -111,26 +111,42 @@ test "if the gap in a split stop stays in, reading runs into it, unless it spell
   expect try_on_moth(split_stop, 132_399, :a) == (usual, :unchanged)
 }
 
+data Reading { protein: Text, stops_early: Bool = false }
+
 // A plain model, written from README.md, which shares no code with the page. It knows a gene as
 // text in the order of reading: an exon, a gap, an exon and so on.
-fn model_protein(usual: [Text], changed: [Text]) -> Text {
+fn model_reading(usual: [Text], changed: [Text]) -> Reading {
   var joined = ""
   for i in 0..usual.size by 2 { joined.add(usual[i]) }
 
   var start = joined.find_bytes("ATG") else panic("there's no start")
+  var usual_stop = start + 3 * model_protein(joined[start..]).size
   var message = ""
   for i, piece in changed {
     if i % 2 == 0 {
       message.add(piece)
     } else if not piece.starts_with("GT") or not piece.ends_with("AG") {
       if message.size <= start { start += piece.size }
+      if message.size <= usual_stop { usual_stop += piece.size }
       message.add(piece)
     }
   }
 
-  if not message[start..].starts_with("ATG") { return "" }
+  if not message[start..].starts_with("ATG") { return Reading { protein: "" } }
+  protein = model_protein(message[start..])
+  stop = start + 3 * protein.size
+  Reading { protein, stops_early: stop + 3 <= message.size and stop < usual_stop }
+}
+
+fn model_verdict(before: Str, after: Reading) -> Verdict {
+  if after.protein == before { return :unchanged }
+  if after.protein.starts_with(before) { return :altered }
+  if after.stops_early or after.protein == "" { :cut_short } else { :altered }
+}
+
+fn model_protein(message: Str) -> Text {
   var protein = ""
-  for first in start..message.size - 2 by 3 {
+  for first in 0..message.size - 2 by 3 {
     var row = 0
     for letter in message.bytes[first..first + 3] {
       row = 4 * row + ("TCAG".find(letter) else panic("not a base"))
@@ -171,7 +187,7 @@ table fits(word: Str, verdict: Verdict) -> Bool {
 fn check_with_model(dna: Dna, version: Version, is_chosen: fn(Int) -> Bool) {
   (strand, extent) = (version.strand(), version.exons.extent())
   usual = pieces_of(dna, version)
-  before = model_protein(usual, usual)
+  before = model_reading(usual, usual).protein
   expect written(version.protein(dna)) == before
 
   var position: Int = if strand == :forward { extent.start - 1 } else { extent.end }
@@ -182,13 +198,13 @@ fn check_with_model(dna: Dna, version: Version, is_chosen: fn(Int) -> Bool) {
       if not is_chosen(position) { continue }
       for to in Base.all.filter(base => base.letter != piece[j..j + 1]) {
         changed[i] = "{piece[..j]}{to.letter}{piece[j + 1..]}"
-        after = model_protein(usual, changed)
+        after = model_reading(usual, changed)
         change = Change { position, to: strand.read(to) }
-        expect (position, to, written(change.protein(dna, version))) == (position, to, after)
+        expect (position, to, written(change.protein(dna, version)))
+          == (position, to, after.protein)
 
         verdict = change.quick_verdict(dna, version)
-        expect (verdict == :unchanged) == (after == before)
-        expect (verdict == :cut_short) == (after.size < before.size)
+        expect (position, to, verdict) == (position, to, model_verdict(before, after))
         expect fits(explain(dna, version, change).cut(':').0, verdict)
       }
     }

@@ -136,3 +136,22 @@ pub proof fn quick_verdict_agrees(change: Change, dna: Dna, version: Version) {
     :splice_signal(_) => {}
   }
 }
+
+// Whether reading meets a stop that begins earlier in the changed message than the usual stop.
+spec fn Change.stops_early(self, dna: Dna, version: Version) -> Bool {
+  joined = @splice(dna, version)
+  end = joined.read_before(version.to_chromosome(1)) + 3 * @protein(dna, version).size
+  end < joined.read_before(version.to_chromosome(version.coding_size - 2))
+    and end + 3 <= joined.size
+    and @read_at(dna, joined, end) == :stop
+}
+
+// A student is always told if an early stop costs a protein any one of its usual amino acids.
+pub proof fn loss_is_cut_short(change: Change, dna: Dna, version: Version, lost: Int) {
+  require version.works_on(dna) and change.stops_early(dna, version)
+  require 0 <= lost < version.protein(dna).size
+  require change.protein(dna, version).get(lost) != version.protein(dna)[lost]
+  claim change.quick_verdict(dna, version) == :cut_short
+
+  quick_verdict_agrees(change, dna, version)
+}
