@@ -51,18 +51,22 @@ letters come into view.
 **The verdict.** The protein is made again from the changed letters, and compared with the usual
 one. It's proved that:
 
-- "Unchanged" means that the two are the same, and "cut short" that the new one is shorter.
+- "Unchanged" means that the two are the same.
 - The new protein is empty just when its message has no ATG at the usual start. Otherwise it has
   every triplet from there to the first stop, or to the end of the message.
 - The splice signals are just the two letters at each end of a gap. Changing one leaves that gap in
   the message, and no other change leaves any.
+- "Cut short" means that there's no protein, or that reading meets a stop that begins earlier in the
+  message than the usual stop, however long the protein is. The exception is a protein that still
+  begins with the whole usual one. Every other difference is "altered".
+- So a protein is cut short if it's shorter, or if it stops early and has lost any amino acid.
 - A change is harmless if it's outside the version's exons and splice signals, or anywhere before
   its start or after its stop.
 - A change to a triplet alters no other amino acid. A lost start leaves no protein, a new stop ends
   it there, a lost stop makes it longer, and any other change keeps its length.
 - The verdict for a preview square is the worst that the full answer gives for any version.
 
-The last three are proved for a version that runs from an ATG to its first stop. That all 243 of
+The last five are proved for a version that runs from an ATG to its first stop. That all 243 of
 the moth's versions do is tested. These are only tested too: the genetic code (against NCBI's table
 1), finding a letter's gene, turning a chosen letter into a change, the explanations, and which
 amino acids are shown as kept or new. A plain model that works on text checks the proteins of all
@@ -77,7 +81,7 @@ a gesture, are tested and not proved.
 
 - One letter is changed at a time. Choosing another letter puts the last one back.
 - If the GT or AG at the end of a gap is changed, the gap stays in the message. If the starting ATG
-  is changed, there's no protein, which counts as cut short. A longer protein counts as altered.
+  is changed, there's no protein.
 - A change never makes a new start or a new splice signal, so a new ATG before the usual one leaves
   the protein unchanged. Real cells are less tidy.
 - A message with no stop is read to its end, and its protein is altered.

@@ -42,6 +42,12 @@ view Glossary() {
     "A yellow triplet is split between two exons, and is read as one."
   </p>
   <p>
+    <b>"Cut short or altered. "</b>
+    "A protein is cut short if reading meets a stop earlier in the message than the usual stop, "
+    "however long the protein is, unless it still begins with the whole usual protein. "
+    "No protein at all is cut short too. Any other difference makes it altered."
+  </p>
+  <p>
     <b>"What's simplified. "</b>
     "A gap whose GT or AG is changed always stays in, and a version that loses its ATG makes "
     "nothing. A change never makes a new start or a new cut. "

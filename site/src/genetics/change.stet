@@ -27,19 +27,27 @@ pub table Verdict | label: Str {
   cut_short       | "Cut short"
 }
 
-pub fn compare(before: [Amino], after: [Amino]) -> Verdict {
+// `joined` is the message that `after` was read from.
+pub fn compare(version: Version, joined: Exons, before: [Amino], after: [Amino]) -> Verdict {
   // Nobody is told that a protein is unchanged if any of it is different or missing.
   claim (result == :unchanged)
     == (after.size == before.size and every i in 0..before.size { after[i] == before[i] })
-  claim (result == :cut_short) == (after.size < before.size)
 
-  if after == before {
-    :unchanged
-  } else if after.size < before.size {
-    :cut_short
-  } else {
-    :altered
-  }
+  if after == before { return :unchanged }
+  if after.starts_with(before) { return :altered }
+
+  // An empty protein ends before the usual stop too, and one that meets no stop never does.
+  end = offset_in(joined, version, 1) + 3 * after.size
+  if end < offset_in(joined, version, version.coding_size - 2) { :cut_short } else { :altered }
+}
+
+// Where a coding position is in the version's message, which may have a gap left in.
+pub fn offset_in(joined: Exons, version: Version, coding: Int) -> Int {
+  joined.offset_of(version.to_chromosome(coding)) else panic("a change never cuts out an exon")
+}
+
+pub fn Change.verdict(self, dna: Dna, version: Version) -> Verdict {
+  compare(version, @splice(dna, version), version.protein(dna), @protein(dna, version))
 }
 
 // Makes the whole protein again from the changed chromosome. A gap whose splice signal is broken
@@ -66,7 +74,7 @@ pub fn Change.protein(self, dna: Dna, version: Version) -> List<Amino> {
     }
   }
 
-  lead = exons.offset_of(version.to_chromosome(1)) else panic("the start is always in an exon")
+  lead = offset_in(exons, version, 1)
   message = @join(dna, exons)
   if amino_at(message[lead..], 0) == :met { translate(message[lead..]) } else { [] }
 }
@@ -128,7 +136,7 @@ pub fn Change.quick_verdict(self, dna: Dna, version: Version) -> Verdict {
       if amino == version.amino(dna, number) { return :unchanged }
       if amino == :stop or number == 1 { :cut_short } else { :altered }
     }
-    :splice_signal(_) => compare(version.protein(dna), @protein(dna, version))
+    :splice_signal(_) => @verdict(dna, version)
     else => :unchanged
   }
 }

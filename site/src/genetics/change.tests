@@ -6,8 +6,8 @@ import ./report { explain }
 fn try_change(index: Int, to: Base) -> (Text, Verdict) {
   answers = Strand.all.map(strand => {
     (dna, version) = sample(small_gene, strand)
-    protein = Change { position: at(strand, index), to: strand.read(to) }.protein(dna, version)
-    (written(protein), compare(version.protein(dna), protein))
+    change = Change { position: at(strand, index), to: strand.read(to) }
+    (written(change.protein(dna, version)), change.verdict(dna, version))
   })
 
   expect answers[0] == answers[1]
@@ -52,8 +52,7 @@ test "the quick verdict agrees with the whole protein, for every change to the s
   for index in -2..small_gene.size + 2 {
     for to in Base.all {
       change = Change { position: at(strand, index), to }
-      slow = compare(version.protein(dna), change.protein(dna, version))
-      expect change.quick_verdict(dna, version) == slow
+      expect change.quick_verdict(dna, version) == change.verdict(dna, version)
     }
   }
 }
@@ -74,6 +73,22 @@ test "an early stop cuts a protein short, unless all of the usual one comes befo
   wing = moth.gene_named("WING1").versions[0]
   expect try_on_moth(wing, 263_672, :c).1 == :cut_short
   expect try_on_moth(wing, 263_729, :a).1 == :altered
+}
+
+test "1,086 changes to a splice signal cut a protein short without making it shorter" {
+  set_time_limit(2m)
+  var count = 0
+  for version in moth.genes.flat_map(gene => gene.versions) {
+    gaps = version.exons.gaps()
+    for position in gaps.flat_map(gap => [gap.start, gap.start + 1, gap.end - 2, gap.end - 1]) {
+      count += Base.all.count(to => {
+        (protein, verdict) = try_on_moth(version, position, to)
+        verdict == :cut_short and protein.size >= version.protein_size()
+      })
+    }
+  }
+
+  expect count == 1086
 }
 
 const split_start = moth.gene_named("DUSK11").versions[1]

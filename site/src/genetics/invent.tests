@@ -59,7 +59,8 @@ test "the quick verdict agrees with the whole protein, in and around the exons o
       for position in exon.start - 3..exon.end + 3 {
         for to in Base.all {
           change = Change { position, to }
-          slow = compare(before, change.protein(moth.dna, version))
+          joined = change.splice(moth.dna, version)
+          slow = compare(version, joined, before, change.protein(moth.dna, version))
           expect change.quick_verdict(moth.dna, version) == slow
         }
       }

@@ -1,5 +1,5 @@
 // What a change does to one version, in a form for a student to read.
-import ./change { Change, Verdict, compare }
+import ./change { Change, Verdict, compare, offset_in }
 import ./chromosome { Gene }
 import ./code { Amino }
 import ./dna { Dna }
@@ -20,19 +20,19 @@ pub fn Report.new(dna: Dna, version: Version, change: Change?) -> Report {
   claim result.before == version.protein(dna)
   claim result.after
     == if change is some(made) { made.protein(dna, version) } else { result.before }
-  claim result.verdict == compare(result.before, result.after)
+  claim result.verdict == if change is some(made) { made.verdict(dna, version) } else { :unchanged }
 
   before = version.protein(dna)
   after = change?.protein(dna, version) else before
   joined = change?.splice(dna, version) else version.exons
   sources = find_sources(version, joined, before, after)
-  Report { verdict: compare(before, after), before, after, sources }
+  Report { verdict: compare(version, joined, before, after), before, after, sources }
 }
 
 // This goes by where each triplet is read, since the two proteins may be spelled alike by chance.
 fn find_sources(version: Version, joined: Exons, before: [Amino], after: [Amino]) -> List<Source> {
   if after.is_empty() { return [] }
-  lead = joined.offset_of(version.to_chromosome(1)) else panic("the start is always in an exon")
+  lead = offset_in(joined, version, 1)
   count = min(after.size + 1, (joined.size - lead) / 3)
   List.filled_by(count, i => {
     position = joined.position_of(lead + 3 * i)
@@ -48,6 +48,10 @@ pub fn Report.new_part(self) -> (Int, Int) {
   sources = @sources[..@after.size]
   from = sources.find_where(source => source.is_new()) else sources.size
   (from, from + sources.count(source => source.is_new()))
+}
+
+pub fn Report.kept_count(self) -> Int {
+  @sources[..@after.size].count(source => not source.is_new())
 }
 
 // Whether a triplet of the usual protein, or its stop, still plays its part.

@@ -69,7 +69,7 @@ view ProteinBar(report: Report) {
       <i class="kept" style.flex-grow={report.after.size - until}></i>
     }
     if report.verdict == :cut_short {
-      <i class="lost" style.flex-grow={report.before.size - report.after.size}></i>
+      <i class="lost" style.flex-grow={report.before.size - report.kept_count()}></i>
     }
   </div>
 }

@@ -125,8 +125,7 @@ pub proof fn changes_one_triplet(change: Change, dna: Dna, version: Version, cod
 // The preview squares have the verdict that making the whole protein again would give.
 pub proof fn quick_verdict_agrees(change: Change, dna: Dna, version: Version) {
   require version.works_on(dna)
-  claim change.quick_verdict(dna, version)
-    == compare(version.protein(dna), change.protein(dna, version))
+  claim change.quick_verdict(dna, version) == change.verdict(dna, version)
 
   runs_from_start_to_stop(version, dna)
   match version.role_of(change.position) {
@@ -146,6 +145,26 @@ spec fn Change.stops_early(self, dna: Dna, version: Version) -> Bool {
     and @read_at(dna, joined, end) == :stop
 }
 
+// A protein is cut short if there's none, or if it stops early without all of the usual one.
+pub proof fn means_cut_short(change: Change, dna: Dna, version: Version) {
+  require version.works_on(dna)
+
+  spec before = version.protein(dna)
+  spec after = change.protein(dna, version)
+  spec is_cut_short = change.verdict(dna, version) == :cut_short
+  claim is_cut_short
+    == (after.is_empty() or (change.stops_early(dna, version) and not after.starts_with(before)))
+  claim if after.size < before.size { is_cut_short }
+
+  // A gap that stays in can only move the usual stop further from the start.
+  (start, stop) = (version.to_chromosome(1), version.to_chromosome(version.coding_size - 2))
+  keeps_order(version.exons, start, stop)
+  if version.role_of(change.position) is :splice_signal(gap) {
+    kept_gap_moves_the_rest(version.exons, gap, start)
+    kept_gap_moves_the_rest(version.exons, gap, stop)
+  }
+}
+
 // A student is always told if an early stop costs a protein any one of its usual amino acids.
 pub proof fn loss_is_cut_short(change: Change, dna: Dna, version: Version, lost: Int) {
   require version.works_on(dna) and change.stops_early(dna, version)
@@ -153,5 +172,6 @@ pub proof fn loss_is_cut_short(change: Change, dna: Dna, version: Version, lost:
   require change.protein(dna, version).get(lost) != version.protein(dna)[lost]
   claim change.quick_verdict(dna, version) == :cut_short
 
+  means_cut_short(change, dna, version)
   quick_verdict_agrees(change, dna, version)
 }
