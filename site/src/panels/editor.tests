@@ -112,3 +112,40 @@ test "a protein that stops early is cut short, even if it's longer" {
   widths = tab.bounding_boxes(css(".outcome:nth-child(1) .protein-bar i")).map(box => box.width)
   expect widths.map(width => (width / widths[0] * 62.0).round()) == [62.0, 90.0, 87.0]
 }
+
+// The verdict on a card, counting from 1, and all but the first sentence of its explanation.
+fn read_card(query: Str, card: Int) -> Text {
+  tab = open_tab("/?{query}")
+  verdict = text_of(tab, ".outcome:nth-child({card}) .verdict")
+  reason = text_of(tab, ".outcome:nth-child({card}) .reason")
+  tab.close()
+  if reason.cut_text(". ").1 is some(rest) { "{verdict} | {rest}" } else { verdict }
+}
+
+test "a card gives the position of a stop that's in the gap, on either strand" {
+  for card in [1, 2] {
+    expect read_card("letter=1951081&to=a", card)
+      == "Cut short | Amino acids: 62 kept, 90 new. Reading ends at a stop in the gap, at 1,951,351."
+  }
+
+  expect [1, 2, 3].map(card => read_card("letter=318620&to=t", card)) == [
+    "Cut short | Amino acids: 124 kept, 30 new. Reading ends at a stop in the gap, at 320,031.",
+    "Unchanged",
+    "Altered | Amino acids: 76 kept, 1 new. Reading ends at a stop in the gap, at 321,388.",
+  ]
+}
+
+test "a card gives the position of another stop, before or after the usual one" {
+  expect read_card("letter=263672&to=c", 1)
+    == "Cut short | Amino acids: 75 kept, 66 new. Reading ends at another stop, at 263,875."
+  expect read_card("letter=263729&to=a", 1)
+    == "Altered | Amino acids: 93 kept, 66 new. Reading ends at another stop, at 263,927."
+}
+
+test "a card says if reading ends at the usual stop, meets none or never begins" {
+  expect read_card("letter=447430&to=a", 1)
+    == "Altered | Amino acids: 164 kept, 29 new. Reading ends at the usual stop."
+  expect read_card("letter=118050&to=c", 3)
+    == "Altered | Amino acids: 144 kept, 3 new. The message ends with no stop."
+  expect read_card("letter=1945050&to=c", 2) == "Cut short | No protein is begun."
+}
