@@ -101,3 +101,36 @@ test "a triplet is shown as kept just if it's still reached in step, and means t
     }
   }
 }
+
+// What an explanation should go on to say, if a broken splice signal or a lost stop makes `after`.
+fn model_ending(version: Version, changed: Int, before: [Amino], after: [Amino]) -> Text {
+  if after == before { return "" }
+  if after.is_empty() { return "No protein is begun." }
+  (usual_firsts, firsts) = (walk(version, 0), walk(version, changed))
+  usual = Set.of(List.filled_by(before.size, i => (usual_firsts[i], before[i])))
+  kept = List.filled_by(after.size, i => (firsts[i], after[i])).count(amino => usual.has(amino))
+  counts = "Amino acids: {kept} kept, {after.size - kept} new."
+  whole = firsts.filter(first => version.exons.extent().has(first + 2 * version.strand().step))
+  stop = whole.get(after.size) else return "{counts} The message ends with no stop."
+  if stop == usual_firsts[before.size] { return "{counts} Reading ends at the usual stop." }
+  is_in_gap = version.exons.gaps().any(gap => gap.has(stop))
+  which = if is_in_gap { "a stop in the gap" } else { "another stop" }
+  "{counts} Reading ends at {which}, at {stop.with_commas()}."
+}
+
+test "every change to a splice signal or a stop says where reading ends, if the protein changes" {
+  set_time_limit(2m)
+  for version in moth.genes[each(0..moth.genes.size)].versions {
+    before = version.protein(moth.dna)
+    gaps = version.exons.gaps()
+    signals = gaps.flat_map(gap => [gap.start, gap.start + 1, gap.end - 2, gap.end - 1])
+    for position in signals + version.triplet_positions(before.size + 1) {
+      for to in Base.all {
+        change = Change { position, to }
+        said = explain(moth.dna, version, change)
+        expect (change, said.cut_text(". ").1 else "")
+          == (change, model_ending(version, position, before, change.protein(moth.dna, version)))
+      }
+    }
+  }
+}
