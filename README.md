@@ -89,6 +89,11 @@ a gesture, are tested and not proved.
   AT and the G of the gap's GT still start a protein, at the usual A.
 - An amino acid is shown as kept if its triplet begins where one of the usual protein's does, and
   means the same. Any other is new, even if the two proteins happen to be spelled alike there.
+- When a broken splice signal or a lost stop changes a protein, its card counts the kept and the new
+  amino acids. It says whether reading ends at the usual stop, at another or with none. Another stop
+  is given by its first letter as it's read, and is "in the gap" if that letter is. If no protein is
+  begun, the card adds just that.
+- The dashed end of a cut-short protein's bar stands for the usual amino acids that aren't kept.
 - While the view is moving, a key or a zoom button skips to the end of the move and acts there. A
   click on the track is ignored during a flight.
 - Neighboring letters are 1 apart, so the letters on either side of a gap of 100 are 101 apart.

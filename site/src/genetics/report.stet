@@ -86,13 +86,33 @@ pub fn explain(dna: Dna, version: Version, change: Change) -> Text {
     :before_start | :after_stop => "Untranslated: the letter is in the message, but isn't read."
     :splice_signal(gap) => {
       size = version.exons.gaps()[gap].size()
-      "Splice site lost: the gap's {size.with_commas()} letters stay in the message."
+      reason = "Splice site lost: the gap's {size.with_commas()} letters stay in the message."
+      with_ending(reason, version, Report(dna, version, change))
     }
     :coding(coding) => {
       number = triplet_of(coding)
-      explain_triplet(number, version.amino(dna, number), change.amino(dna, version, number))
+      was = version.amino(dna, number)
+      reason = explain_triplet(number, was, change.amino(dna, version, number))
+      if was == :stop { with_ending(reason, version, Report(dna, version, change)) } else { reason }
     }
   }
+}
+
+// If the protein has changed, this goes on to say what's left of it and where reading ends.
+fn with_ending(reason: Str, version: Version, report: Report) -> Text {
+  if report.verdict == :unchanged { return reason }
+  if report.after.is_empty() { return "{reason} No protein is begun." }
+  ending = match report.sources.get(report.after.size) {
+    none => "The message ends with no stop."
+    some(stop) if not stop.is_new() => "Reading ends at the usual stop."
+    some(stop) => {
+      which = if version.exons.has(stop.position) { "another stop" } else { "a stop in the gap" }
+      "Reading ends at {which}, at {stop.position.with_commas()}."
+    }
+  }
+
+  kept = report.kept_count()
+  "{reason} Amino acids: {kept} kept, {report.after.size - kept} new. {ending}"
 }
 
 fn explain_triplet(number: Int, was: Amino, now: Amino) -> Text {

@@ -38,7 +38,8 @@ test "each kind of change to a triplet is explained" {
   ]
   expect read_out(25, :c) == [
     "Exon 3 · c.13 · triplet 5",
-    "Stop lost: reading runs on past the usual end.",
+    "Stop lost: reading runs on past the usual end. "
+      + "Amino acids: 4 kept, 2 new. Reading ends at another stop, at 131.",
     "6 amino acids, up from 4, new 4..6",
   ]
   expect read_out(26, :g)[1] == "Silent: the triplet still means stop."
@@ -47,7 +48,8 @@ test "each kind of change to a triplet is explained" {
 test "so is a change outside the triplets" {
   expect read_out(12, :c) == [
     "A splice signal, which marks the edge of a gap",
-    "Splice site lost: the gap's 6 letters stay in the message.",
+    "Splice site lost: the gap's 6 letters stay in the message. "
+      + "Amino acids: 4 kept, 2 new. Reading ends at the usual stop.",
     "6 amino acids, up from 4, new 2..4",
   ]
   expect [-1, 0, 9, 28].map(index => read_out(index, :t)[0]) == [

@@ -92,7 +92,8 @@ test "a card shows a split stop that's lost, and one that its broken gap spells 
     "Exon 5 · c.326 · triplet 109",
     "T⋯AA Stop → T⋯CA Ser",
     "Read as one across a gap of 2,526 letters.",
-    "Stop lost: reading runs on past the usual end.",
+    "Stop lost: reading runs on past the usual end. "
+      + "Amino acids: 108 kept, 6 new. Reading ends at another stop, at 129,857.",
     "114 amino acids, up from 108",
   ]
 

@@ -26,7 +26,8 @@ test "each example does what its title says" {
     (
       "A gap that stays in",
       "Cut short | Cut short | Cut short",
-      "Splice site lost: the gap's 675 letters stay in the message.",
+      "Splice site lost: the gap's 675 letters stay in the message. "
+        + "Amino acids: 51 kept, 34 new. Reading ends at a stop in the gap, at 1,843,028.",
     ),
     (
       "One letter, three outcomes",
