@@ -1,5 +1,6 @@
 import test_tabs { BrowserTab, css, open_tab }
 import ../helpers { click, drag_track, extent_of, tap_track, text_of, track }
+import ../layout/helpers as layout { showing }
 
 with test_tabs
 
@@ -96,4 +97,32 @@ test "the tape's reading stays whole for as long as any of the tape is in view" 
   expect extent_of(tab, ".tape rect") == [0.0, 152.0]
   drag_track(tab, 400.0, 200.0)
   expect tab.count(css(".tape")) == 0
+}
+
+// Lays the tape by tapping the middles of two letters, in the view from `first` to `last`.
+fn measure_between(letters: [Int], first: Int, last: Int, gaps: Str) -> Text {
+  tab = open_tab("/?view={first}-{last}&gaps={gaps}")
+  click(tab, "Measure")
+  frame = showing(first, last, shrunk_by: if gaps == "shrunk" { 1.0 } else { 0.0 })
+  for letter in letters {
+    tap_track(tab, frame.center_of(letter) / frame.width * 1280.0)
+  }
+
+  text_of(tab, ".tape-reading")
+}
+
+test "the tape doesn't jump to an exon's end that's drawn far away" {
+  (from, reading) = each(
+    (263_266, "263,266 and 263,314 are 48 letters apart."),
+    (263_261, "263,258 and 263,314 are 56 letters apart."),
+  )
+  expect measure_between([from, 263_314], 244_059, 263_358, "shrunk") == reading
+}
+
+test "how far the tape jumps goes by the shrunk gaps, whichever way the switch is" {
+  (from, reading) = each(
+    (1_901_115, "1,901,130 and 1,902,567 are 1,437 letters apart."),
+    (1_901_100, "1,901,100 and 1,902,567 are 1,467 letters apart."),
+  )
+  expect measure_between([from, 1_902_552], 1_900_537, 1_907_864, each("open", "shrunk")) == reading
 }
