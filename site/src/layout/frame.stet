@@ -84,6 +84,13 @@ pub fn Frame.center_of(self, position: Position) -> F64 {
   (@x_of(position) + @x_of(position + 1)) / 2.0
 }
 
+// From the middle of one letter to the middle of another. It divides last, so that a distance of a
+// whole number of pixels comes out exactly.
+pub fn Frame.pixels_between(self, a: Position, b: Position) -> F64 {
+  twice = @axis.place_of(a) + @axis.place_of(a + 1) - @axis.place_of(b) - @axis.place_of(b + 1)
+  F64(twice.abs()) * @width / (2.0 * @size)
+}
+
 pub fn Frame.position_at(self, x: F64) -> Position { letter_at(@axis, @place_at(x)) }
 
 pub fn Frame.is_shrunk(self, position: Position) -> Bool {

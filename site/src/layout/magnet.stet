@@ -37,6 +37,7 @@ pub fn Magnet.letter_near(
   x: F64,
 ) -> Position {
   spec clicked = Frame(axis, stretch, width).position_at(x)
+  claim result == clicked or Frame(@shrunk, stretch, width).pixels_between(result, clicked) <= 32.0
   claim if result != clicked {
     @ends.has(result)
       and (result - clicked).abs() <= @reach(stretch, width)

@@ -1,4 +1,4 @@
-import ./helpers { moth_exons, moth_folds }
+import ./helpers { moth_exons, moth_folds, showing }
 
 const magnet = Magnet(moth_exons)
 
@@ -45,5 +45,35 @@ test "around any exon and at any zoom, clicking the same letters gives the same 
     for shrunk_by in [F64(stage) / 255.0, 1.0] {
       expect click_on(letters, first, last, shrunk_by) == click_on(letters, first, last, 0.0)
     }
+  }
+}
+
+// Where README.md says that a click on a letter puts the tape, going by what the track draws.
+fn model_catch(letter: Int, open: Frame, shrunk: Frame) -> Int {
+  if open.detail() != :genes or shrunk.detail() == :letters { return letter }
+  ends = moth_exons
+    .flat_map(exon => [Int(exon.start), exon.last()])
+    .filter(end => F64((end - letter).abs()) <= (6.0 / open.letter_pixels()).round())
+    // The last digit lets in a distance of exactly 32 that's been rounded up.
+    .filter(end => (shrunk.center_of(end) - shrunk.center_of(letter)).abs() <= 32.000_000_001)
+  ends.min_by(end => ((end - letter).abs(), end)) else letter
+}
+
+test "around any exon and at any zoom, the nearest end that meets every limit catches" (
+  pick: u16,
+  left: u8,
+  right: u8,
+  stage: u8,
+) {
+  exon = moth_exons[Int(pick) % moth_exons.size]
+  for scale in [4, 16, 100, 1000] {
+    first = max(exon.start - Int(left) * scale, 1)
+    last = min(exon.end + Int(right) * scale, chromosome_length)
+    (open, shrunk) = (showing(first, last), showing(first, last, shrunk_by: 1.0))
+    letters = [1, 2, 3, 5, 8, 13, 21, 34, 55, 200, 900]
+      .flat_map(away => [exon.start - away, exon.start + away, exon.last() + away])
+      .filter(letter => first <= letter <= last)
+    expect click_on(letters, first, last, F64(stage) / 255.0)
+      == letters.map(letter => model_catch(letter, open, shrunk))
   }
 }
