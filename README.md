@@ -40,13 +40,15 @@ that:
   shrinking, even where it catches on an exon.
 - The tape leaves the clicked letter only for the nearest end of an exon that's in reach, and never
   while letters can be read with the gaps fully open or fully shrunk.
+- It never catches on an end that would be drawn over 32 pixels from the clicked letter with the
+  gaps fully shrunk.
 
 The proofs about clicks are for windows 100 to 50,000 pixels wide. They leave out a sliver at each
 edge of a letter, a 100,000th of a full letter wide, where rounding may go either way. These are
-only tested: how far the catch reaches, that the tape judges what can be read by the same layouts
-that the track draws, which gaps shrink, the ruler's marks, and that the switch leaves a laid tape
-alone. So is that it leaves the view alone, unless that would zoom in past the limit. Then more
-letters come into view.
+only tested: how far the catch reaches within those 32 pixels, that the tape judges pixels and what
+can be read just as the track draws them, which gaps shrink, the ruler's marks, and that the switch
+leaves a laid tape alone. So is that it leaves the view alone, unless that would zoom in past the
+limit. Then more letters come into view.
 
 **The verdict.** The protein is made again from the changed letters, and compared with the usual
 one. It's proved that:
@@ -98,8 +100,10 @@ a gesture, are tested and not proved.
   click on the track is ignored during a flight.
 - Neighboring letters are 1 apart, so the letters on either side of a gap of 100 are 101 apart.
 - The tape catches on an exon's end from as many letters away as fill 6 pixels with the gaps open,
-  whichever way the switch is. Nothing catches in a view whose letters can be read with the gaps
-  shrunk, since a letter that can be read is taken as it's clicked.
+  but only if the two letters' middles would be at most 32 pixels apart with the gaps fully shrunk.
+  Both limits hold whichever way the switch is. The nearest such end in letters wins, or the left
+  one in a tie. Nothing catches in a view whose letters can be read with the gaps shrunk, since a
+  letter that can be read is taken as it's clicked.
 - The address doesn't hold the tape, so a reload loses it.
 - The tape has no cursor for the keyboard. Enter puts an end in the middle of the view, so the keys
   can't reach the half screen of letters at each end of the chromosome.

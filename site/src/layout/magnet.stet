@@ -5,7 +5,8 @@ import ./axis { Axis }
 import ./frame { Frame, Stretch, finds_the_clicked_letter, is_ordinary }
 import ./shrink { find_folds, shrink }
 
-const reach_pixels = 6.0
+const open_reach_pixels = 6.0
+const shrunk_reach_pixels = 32.0
 
 pub type Magnet { ends: List<Position>, open: Frozen<Axis>, shrunk: Frozen<Axis> }
 
@@ -37,14 +38,18 @@ pub fn Magnet.letter_near(
   x: F64,
 ) -> Position {
   spec clicked = Frame(axis, stretch, width).position_at(x)
-  claim result == clicked or Frame(@shrunk, stretch, width).pixels_between(result, clicked) <= 32.0
-  claim if result != clicked {
-    @ends.has(result)
-      and (result - clicked).abs() <= @reach(stretch, width)
-      and every end in @ends { (result - clicked).abs() <= (end - clicked).abs() }
+  spec shrunk = Frame(@shrunk, stretch, width)
+  spec reach = @reach(stretch, width)
+  claim result == clicked or shrunk.pixels_between(result, clicked) <= 32.0
+  claim result == clicked or (@ends.has(result) and (result - clicked).abs() <= reach)
+  claim every end in @ends {
+    if catches(end, clicked, reach, shrunk) {
+      @ends.has(result) and (result - clicked).abs() <= (end - clicked).abs()
+    }
   }
 
-  @pull(Frame(axis, stretch, width).position_at(x), @reach(stretch, width))
+  position = Frame(axis, stretch, width).position_at(x)
+  @pull(position, @reach(stretch, width), Frame(@shrunk, stretch, width))
 }
 
 // How many letters away an exon's end catches. A letter that can be read has to be taken as it's
@@ -52,22 +57,25 @@ pub fn Magnet.letter_near(
 fn Magnet.reach(self, stretch: Stretch, width: F64) -> Int {
   open = Frame(@open, stretch, width)
   if open.detail() != :genes or Frame(@shrunk, stretch, width).detail() == :letters { return 0 }
-  (reach_pixels / open.letter_pixels()).round().to_int_clamped(0, chromosome_length)
+  (open_reach_pixels / open.letter_pixels()).round().to_int_clamped(0, chromosome_length)
 }
 
-fn Magnet.pull(self, position: Position, reach: Int) -> Position {
+// Shrinking the gaps widens the exons, so a few letters may then be a long way on the screen.
+fn catches(end: Position, position: Position, reach: Int, shrunk: Frame) -> Bool {
+  (end - position).abs() <= reach and shrunk.pixels_between(end, position) <= shrunk_reach_pixels
+}
+
+fn Magnet.pull(self, position: Position, reach: Int, shrunk: Frame) -> Position {
   // The tape only ever moves to an exon's end that's in reach, and then to the nearest.
-  claim result == position or (@ends.has(result) and (result - position).abs() <= reach)
+  claim result == position or (@ends.has(result) and catches(result, position, reach, shrunk))
   claim every end in @ends {
-    if (end - position).abs() <= reach {
+    if catches(end, position, reach, shrunk) {
       @ends.has(result) and (result - position).abs() <= (end - position).abs()
     }
   }
 
-  match @ends.min_by(end => (end - position).abs()) {
-    some(end) if (end - position).abs() <= reach => end
-    else => position
-  }
+  in_reach = @ends.filter(end => catches(end, position, reach, shrunk))
+  in_reach.min_by(end => (end - position).abs()) else position
 }
 
 // Two axes draw the same view, with the gaps shrunk by any two amounts. A click anywhere on the

@@ -18,6 +18,16 @@ test "at a pixel to a letter, an exon's end catches from six letters away on eit
     == [1_842_917, 1_842_924, 1_842_924, 1_842_924, 1_842_931, 1_843_600, 1_843_600]
 }
 
+test "an end catches from exactly 32 pixels but no further, and the left one wins a tie" {
+  // The first gap shrinks to the room of 42 letters, which leaves 250 at 4 pixels each. With the
+  // gaps open, 13 letters fill 6 pixels.
+  exons = [Span.between(1, 100), Span.between(2117, 2200), Span.between(2210, 2224)]
+  (axis, stretch) = (Frozen.of(Axis()), Stretch.of(Span.between(1, 2224)))
+  (letter, end) = each((2125, 2117), (2126, 2126), (2192, 2200), (2191, 2191), (2205, 2200))
+  x = Frame(axis, stretch, 1000.0).center_of(letter)
+  expect Magnet(exons).letter_near(axis, stretch, 1000.0, x) == end
+}
+
 test "nothing catches in a view whose letters can be read once the gaps are shrunk" {
   expect click_on(by_the_gap, 1_842_901, 1_843_620, each(0.0, 0.5, 1.0)) == by_the_gap
 }
