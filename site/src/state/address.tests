@@ -1,5 +1,5 @@
-import test_tabs { open_tab }
-import ../helpers { click, location, text_of }
+import test_tabs { css, open_tab, wait }
+import ../helpers { click, extent_of, location, text_of }
 
 with test_tabs
 
@@ -27,4 +27,13 @@ test "a link carries the changed letter to another browser" {
   friend = open_tab(tab.address(), browser: "friend")
   expect location(friend) == location(tab) and text_of(friend, ".picker") == text_of(tab, ".picker")
   expect text_of(friend, ".verdict") == "Cut short | Unchanged | Altered"
+}
+
+test "a link to a letter opens on that letter, unless it has a view" {
+  tab = open_tab("/?letter=1951081&to=a")
+  expect location(tab) == "1,951,052 – 1,951,110" and extent_of(tab, ".ring") == [629.0, 22.0]
+  expect tab.texts(css(".forward .letter"))[29] == "A"
+  tab.visit("/?view=1842256-1851196&letter=1951081&to=a")
+  wait(2s)
+  expect location(tab) == "1,842,256 – 1,851,196"
 }
