@@ -16,7 +16,13 @@ test "a reload comes back to the same view" {
 
 test "a damaged address opens the usual view" {
   tab = open_tab(
-    each("/?view=0-5", "/?view=1-2400001", "/?view=7&gaps=x", "/?view=1-99999999999999999999")
+    each(
+      "/?letter=0",
+      "/?view=0-5",
+      "/?view=1-2400001",
+      "/?view=7&gaps=x",
+      "/?view=1-99999999999999999999",
+    )
   )
   expect location(tab) == "1,842,256 – 1,851,196"
 }
@@ -36,4 +42,21 @@ test "a link to a letter opens on that letter, unless it has a view" {
   tab.visit("/?view=1842256-1851196&letter=1951081&to=a")
   wait(2s)
   expect location(tab) == "1,842,256 – 1,851,196"
+}
+
+test "a link with a letter and no valid view opens just where a search for the letter ends up" {
+  set_time_limit(2m)
+
+  // These are the chromosome's ends, an exon of a reverse gene, and the middle of a long gap.
+  letter = each(1, 2_400_000, 1_904_362, 1_844_000)
+  rest = each("gaps=shrunk", "view=0-5")
+  searched = open_tab("/?{rest}")
+  searched.set_frame_rate(5)
+  searched.type("Go to", "{letter}")
+  searched.press("enter")
+  wait(2s)
+  linked = open_tab("/?{rest}&letter={letter}")
+  expect location(linked) == location(searched) and extent_of(linked, ".ring")[1] == 22.0
+  wait(2s)
+  expect linked.address() == searched.address()
 }
