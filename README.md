@@ -20,7 +20,9 @@ only in Chromium.
 - **Shrink gaps** squeezes the long gaps, while the ruler keeps true positions.
 - **Measure** lays a tape between two clicks. From afar, it catches on the ends of exons.
 - Search for a gene (`MOON5`), a position, a range, or a coding position (`GLOW6.2 c.50`).
-- The address holds the view and the changed letter, so a link shares them. **Guide** lists the keys.
+- The address holds the view and the changed letter, so a link shares them. One with a letter and no
+  valid view opens on that letter, as a search for it does.
+- **Guide** explains the track and the verdicts, and lists the keys.
 
 ## The rules that it keeps
 

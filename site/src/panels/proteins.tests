@@ -26,7 +26,7 @@ test "an amino acid that's read from a gap leads there, and the change is kept" 
   // GLOW6.1's ATG is at 1,842,773, and with its first gap left in it's read straight on from there.
   // Its 52nd amino acid happens to be the usual one.
   (number, range) = each((52, "1,842,897 – 1,842,955"), (85, "1,842,996 – 1,843,054"))
-  tab = open_tab("/?letter=1842926&to=g")
+  tab = open_tab("/?view=1842256-1851196&letter=1842926&to=g")
   tab.click("Proteins")
   click(tab, css(":nth-child(1 of .protein) button:nth-child({number})"))
   expect location(tab) == range and tab.address().ends_with("letter=1842926&strand=forward&to=g")

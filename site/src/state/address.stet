@@ -17,11 +17,16 @@ fn link_to(shown: Span, is_shrunk: Bool, letter: Letter?) -> Href {
 
 // Any part that makes no sense is left out.
 fn restore() {
-  if Span.read(router.query("view") else "") is some(span) { camera.jump_to(Stretch.of(span)) }
+  shown = Span.read(router.query("view") else "")
+  if shown is some(span) { camera.jump_to(Stretch.of(span)) }
   camera.shrink_gaps(router.query("gaps") == "shrunk")
   position = read_position(router.query("letter") else "") else return
   choice.choose(position, strand: Strand.from_name(router.query("strand") else ""))
   if Base.from_name(router.query("to") else "") is some(base) { choice.change_to(base) }
+  if shown is none {
+    camera.show_letter(position)
+    camera.settle()
+  }
 }
 
 // This draws nothing, and keeps the address up to date for as long as it's on the page.
