@@ -46,3 +46,11 @@ test "a second Enter on the way to a letter doesn't choose another" {
   wait(2s)
   expect tab.texts(css(".picker h2")) == ["Letter 1,902,713"]
 }
+
+test "a version's name leads where its gene's does" {
+  tab = open_tab("/?view=1-1000")
+  go(tab, "GLOW6.4")
+  expect location(tab) == "1 – 1,000" and tab.has_text(css(".toast"), "Nothing matches")
+  go(tab, each("GLOW6", "GLOW6.2", "glow6.2"))
+  expect location(tab) == "1,842,256 – 1,851,196"
+}
