@@ -19,7 +19,8 @@ only in Chromium.
   The squares under the letters preview every possible change.
 - **Shrink gaps** squeezes the long gaps, while the ruler keeps true positions.
 - **Measure** lays a tape between two clicks. From afar, it catches on the ends of exons.
-- Search for a gene (`MOON5`), a position, a range, or a coding position (`GLOW6.2 c.50`).
+- Search for a gene (`MOON5`, or a version's whole name such as `GLOW6.2`), a position, a range, or
+  a coding position (`GLOW6.2 c.50`).
 - The address holds the view and the changed letter, so a link shares them. One with a letter and no
   valid view opens on that letter, as a search for it does.
 - **Guide** explains the track and the verdicts, and lists the keys.

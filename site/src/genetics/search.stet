@@ -6,8 +6,8 @@ pub type Destination = gene(Text) | letter(Position) | range(Span)
 
 pub data Found { title: Text, detail: Text, destination: Destination }
 
-// The query may be a position, a range, a gene's name or job, or a coding position such as
-// "GLOW6.2 c.50". With no name, a coding position is in the gene called `nearby`.
+// The query may be a position, a range, a gene's name or job, a version's whole name, or a coding
+// position such as "GLOW6.2 c.50". With no name, a coding position is in the gene called `nearby`.
 pub fn search(chromosome: Chromosome, query: Str, nearby: Str) -> List<Found> {
   if read_position(query) is some(position) {
     detail = chromosome.gene_at(position)?.name else "Between genes"
@@ -31,7 +31,8 @@ pub fn search(chromosome: Chromosome, query: Str, nearby: Str) -> List<Found> {
 fn find_genes(chromosome: Chromosome, wanted: Str) -> List<Found> {
   var found = List<Found>()
   for gene in chromosome.genes {
-    if gene.name.contains(wanted) or gene.job.upper_ascii().contains(wanted) {
+    has_version = gene.versions.any(version => version.name == wanted)
+    if has_version or gene.name.contains(wanted) or gene.job.upper_ascii().contains(wanted) {
       found.push(Found { title: gene.name, detail: gene.job, destination: :gene(gene.name) })
     }
   }
