@@ -69,6 +69,7 @@ pub fn Change.protein(self, dna: Dna, version: Version) -> List<Amino> {
 
   exons = @splice(dna, version)
   prove triplets >= 1 by {
+    // A gap that stays in moves the start by no more than it adds to the message.
     if version.role_of(@position) is :splice_signal(gap) {
       kept_gap_moves_the_rest(version.exons, gap, version.to_chromosome(1))
     }

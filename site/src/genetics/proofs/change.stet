@@ -172,6 +172,7 @@ pub proof fn loss_is_cut_short(change: Change, dna: Dna, version: Version, lost:
   require change.protein(dna, version).get(lost) != version.protein(dna)[lost]
   claim change.quick_verdict(dna, version) == :cut_short
 
+  // The card's verdict follows the rule, and the preview square has the same one.
   means_cut_short(change, dna, version)
   quick_verdict_agrees(change, dna, version)
 }
