@@ -82,9 +82,40 @@ changed protein don't panic, short of running out of stack. Elsewhere, that a po
 is in range may be checked at run time. The invented genes, and all that the page draws or does with
 a gesture, are tested and not proved.
 
+## Deletions and insertions
+
+- A deletion takes 1 to 30 letters, beginning with the chosen one. An insertion puts 1 to 30 letters
+  (A, C, G or T, in either case) just after it. Both run the way the chosen strand is read. Anything
+  else, even a space, is refused with a reason, as is a deletion past the chromosome's end. The
+  change made before then stays.
+- The address holds `del=4` or `ins=gat` in place of `to`. It makes no change if it has several of
+  the three, even if only one of them is valid.
+- Letters inserted between an exon and its gap join the exon. Those just beyond the first or last
+  letter of a gene or a version are outside it.
+- A change *breaks* a splice signal, a start or a usual stop if it deletes any of its letters, or
+  inserts letters that would be read among them. A broken signal leaves its gap in, as changed.
+  There's a protein only if the usual start's A remains and still begins ATG.
+- Of all the deletions or insertions that spell the same chromosome, the page uses the last, as the
+  gene is read, that breaks nothing in any version. If they all break something it uses the last,
+  and if none touches a gene nothing moves. It draws and explains that one, and says so if it isn't
+  the one asked for, going by the chosen strand. The address keeps what was asked.
+- A gene gets its cards if any of those touches it, or if the chosen letter is in it.
+- Verdicts go as for a swap, so a shorter protein that ends at the usual stop is altered. A deleted
+  stop counts as lying where it was. A triplet that begins on an inserted letter is new.
+- The reason begins with the first of these that fits: "Splice site lost", "Start lost", why the
+  change is harmless, "Stop lost", "Frameshift" and "In frame". A changed protein's card then gives
+  what's kept, what's new and the ending. A stop that begins on an inserted letter has no position.
+- Deleted letters are struck out on both strands. Inserted letters have no positions, so the ruler,
+  the tape, the search and coding positions all go by the usual chromosome.
+
 ## Other rules and limits
 
-- One letter is changed at a time. Choosing another letter puts the last one back.
+- There's one change at a time. Choosing another letter undoes it.
+- After any change, each lane of its gene gives the verdict, and has the triplets as they're now
+  read, through to where reading ends. New amino acids are blue. The usual triplets that reading
+  never reaches are faded.
+- Proteins strikes out every usual amino acid that isn't kept. While there's a change, clicking an
+  amino acid goes to it and chooses no letter, so the change stays.
 - If the GT or AG at the end of a gap is changed, the gap stays in the message. If the starting ATG
   is changed, there's no protein.
 - A change never makes a new start or a new splice signal, so a new ATG before the usual one leaves
