@@ -2,6 +2,7 @@ import ./bases { Base, Strand }
 import ./code { Amino }
 import ./dna { Dna }
 import ./exons { Exons }
+import ./indel { Indel }
 import ./span { Span }
 import ./version { Version }
 
@@ -41,4 +42,13 @@ pub fn sample(text: Str, strand: Strand) -> (Dna, Version) {
   (dna, exons) = lay_out(text, strand)
   version = Version.find("TEST1.1", exons, dna) else panic("there's no protein")
   (dna, version)
+}
+
+// These two go along the strand, from the letter at `index` in the text that `lay_out` was given.
+pub fn deletion(strand: Strand, index: Int, count: Int) -> Indel {
+  Indel.deleting(Span.between(at(strand, index), at(strand, index + count - 1)))
+}
+
+pub fn insertion(strand: Strand, index: Int, text: Str) -> Indel {
+  Indel.inserting(max(at(strand, index), at(strand, index + 1)), strand.read_all(letters(text)))
 }
