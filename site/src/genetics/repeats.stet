@@ -1,0 +1,79 @@
+// Where letters repeat, several deletions or insertions spell the same chromosome. This picks one
+// to stand for them all, so that they all get the same answer.
+import ./bases { Base }
+import ./chromosome { Chromosome, Gene }
+import ./dna { Dna }
+import ./indel { Indel }
+import ./span { chromosome_length }
+
+// The changed chromosome's forward strand, with its letters counted afresh from 1.
+fn spelled(dna: Dna, indel: Indel, count: Int) -> Base {
+  beyond = count - indel.start
+  if beyond < 0 { return dna.letter(:forward, count) }
+  if beyond < indel.letters.size { return indel.letters[beyond] }
+  dna.letter(:forward, indel.end + beyond - indel.letters.size)
+}
+
+// It can move left for as long as the two chromosomes still end alike.
+fn leftmost_start(dna: Dna, indel: Indel) -> Int {
+  var start: Int = indel.start
+  while start > 1 and ends_alike(dna, indel, start - 1) { start -= 1 }
+
+  start
+}
+
+fn ends_alike(dna: Dna, indel: Indel, start: Int) -> Bool {
+  spelled(dna, indel, start + indel.letters.size)
+    == dna.letter(:forward, start + indel.end - indel.start)
+}
+
+// It can move right for as long as they still begin alike.
+fn rightmost_start(dna: Dna, indel: Indel) -> Int {
+  limit = chromosome_length + 1 - (indel.end - indel.start)
+  var start: Int = indel.start
+  while start < limit and begins_alike(dna, indel, start) { start += 1 }
+
+  start
+}
+
+fn begins_alike(dna: Dna, indel: Indel, start: Int) -> Bool {
+  spelled(dna, indel, start) == dna.letter(:forward, start)
+}
+
+fn moved_to(dna: Dna, indel: Indel, start: Int) -> Indel {
+  letters = List.filled_by(indel.letters.size, i => spelled(dna, indel, start + i))
+  Indel { start, end: start + indel.end - indel.start, letters }
+}
+
+// All those that spell the same chromosome as this one, itself included, from left to right.
+fn all_alike(dna: Dna, indel: Indel) -> List<Indel> {
+  first = leftmost_start(dna, indel)
+  List.filled_by(rightmost_start(dna, indel) - first + 1, i => moved_to(dna, indel, first + i))
+}
+
+// The gene that this touches, or that one which spells the same chromosome does.
+pub fn gene_touched(chromosome: Chromosome, indel: Indel) -> read Gene? {
+  alike = all_alike(chromosome.dna, indel)
+  chromosome.genes.first_where(gene => alike.any(other => other.touches(gene.extent())))
+}
+
+// The one that's used in place of the one that was asked for.
+pub fn settle(chromosome: Chromosome, asked: Indel) -> Indel {
+  gene = gene_touched(chromosome, asked) else return asked
+  pick(gene, all_alike(chromosome.dna, asked))
+}
+
+// The last, as the gene is read, that breaks nothing, or else the last of all.
+fn pick(gene: Gene, alike: [Indel]) -> Indel {
+  require alike.size > 0
+
+  if gene.strand() == :forward {
+    alike.last_where(indel => spares(gene, indel)) else alike[alike.size - 1]
+  } else {
+    alike.first_where(indel => spares(gene, indel)) else alike[0]
+  }
+}
+
+fn spares(gene: Gene, indel: Indel) -> Bool {
+  not gene.versions.any(version => indel.breaks_anything(version))
+}
