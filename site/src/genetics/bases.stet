@@ -36,7 +36,10 @@ pub fn Strand.read(self, base: Base) -> Base {
 
 // The same for a run of letters, which comes out in the order that this strand is read.
 pub fn Strand.read_all(self, bases: [Base]) -> List<Base> {
-  List.filled_by(bases.size, i => @read(bases[if self == :forward { i } else { bases.size - 1 - i }]))
+  List.filled_by(
+    bases.size,
+    i => @read(bases[if self == :forward { i } else { bases.size - 1 - i }]),
+  )
 }
 
 pub fn spell(bases: [Base]) -> Text { bases.map(base => base.letter).join("") }

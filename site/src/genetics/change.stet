@@ -8,9 +8,9 @@ import ./version { Version, runs_from_start_to_stop, triplet_of }
 part proofs/change
 
 // `to` is the forward strand's new letter. The reverse strand gets its partner.
-pub data Change { position: Int, to: Base }
+pub data Swap { position: Int, to: Base }
 
-pub fn Change.letter(self, dna: Dna, strand: Strand, position: Int) -> Base {
+pub fn Swap.letter(self, dna: Dna, strand: Strand, position: Int) -> Base {
   claim if position == @position {
     result == if strand == :forward { @to } else { partner(@to) }
   }
@@ -46,13 +46,13 @@ pub fn offset_in(joined: Exons, version: Version, coding: Int) -> Int {
   joined.offset_of(version.to_chromosome(coding)) else panic("a change never cuts out an exon")
 }
 
-pub fn Change.verdict(self, dna: Dna, version: Version) -> Verdict {
+pub fn Swap.verdict(self, dna: Dna, version: Version) -> Verdict {
   compare(version, @splice(dna, version), version.protein(dna), @protein(dna, version))
 }
 
 // Makes the whole protein again from the changed chromosome. A gap whose splice signal is broken
 // stays in the message, and without its ATG a version makes no protein.
-pub fn Change.protein(self, dna: Dna, version: Version) -> List<Amino> {
+pub fn Swap.protein(self, dna: Dna, version: Version) -> List<Amino> {
   spec joined = @splice(dna, version)
   spec start = joined.read_before(version.to_chromosome(1))
   spec triplets = (joined.size - start) / 3
@@ -81,7 +81,7 @@ pub fn Change.protein(self, dna: Dna, version: Version) -> List<Amino> {
 }
 
 // What the three letters from an offset in the message stand for, after the change.
-pub spec fn Change.read_at(self, dna: Dna, exons: Exons, offset: Int) -> Amino {
+pub spec fn Swap.read_at(self, dna: Dna, exons: Exons, offset: Int) -> Amino {
   decode(
     @letter(dna, exons.strand, exons.position_of(offset)),
     @letter(dna, exons.strand, exons.position_of(offset + 1)),
@@ -90,7 +90,7 @@ pub spec fn Change.read_at(self, dna: Dna, exons: Exons, offset: Int) -> Amino {
 }
 
 // The pieces that are joined into the message, after the change.
-pub fn Change.splice(self, dna: Dna, version: Version) -> Exons {
+pub fn Swap.splice(self, dna: Dna, version: Version) -> Exons {
   spec usual = version.exons
   claim never panics
   claim result.strand == usual.strand
@@ -105,11 +105,11 @@ pub fn Change.splice(self, dna: Dna, version: Version) -> Exons {
   }
 }
 
-spec fn Change.breaks(self, dna: Dna, exons: Exons, gap: Int) -> Bool {
+spec fn Swap.breaks(self, dna: Dna, exons: Exons, gap: Int) -> Bool {
   exons.is_signal(gap, @position) and @to != dna.letter(:forward, @position)
 }
 
-fn Change.join(self, dna: Dna, exons: Exons) -> List<Base> {
+fn Swap.join(self, dna: Dna, exons: Exons) -> List<Base> {
   claim result.size == exons.size
   claim every offset in 0..exons.size {
     result[offset] == @letter(dna, exons.strand, exons.position_of(offset))
@@ -119,17 +119,17 @@ fn Change.join(self, dna: Dna, exons: Exons) -> List<Base> {
 }
 
 // A triplet's letters after the change.
-pub fn Change.triplet(self, dna: Dna, version: Version, number: Int) -> List<Base> {
+pub fn Swap.triplet(self, dna: Dna, version: Version, number: Int) -> List<Base> {
   version.triplet_positions(number).map(position => @letter(dna, version.strand(), position))
 }
 
-pub fn Change.amino(self, dna: Dna, version: Version, number: Int) -> Amino {
+pub fn Swap.amino(self, dna: Dna, version: Version, number: Int) -> Amino {
   amino_at(@triplet(dna, version, number), 0)
 }
 
 // This gives the verdict that comparing whole proteins does, but mostly reads just one triplet. So
 // it's quick enough to try every change to every letter on the screen.
-pub fn Change.quick_verdict(self, dna: Dna, version: Version) -> Verdict {
+pub fn Swap.quick_verdict(self, dna: Dna, version: Version) -> Verdict {
   match version.role_of(@position) {
     :coding(coding) => {
       number = triplet_of(coding)

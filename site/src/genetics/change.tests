@@ -6,7 +6,7 @@ import ./report { explain }
 fn try_change(index: Int, to: Base) -> (Text, Verdict) {
   answers = Strand.all.map(strand => {
     (dna, version) = sample(small_gene, strand)
-    change = Change { position: at(strand, index), to: strand.read(to) }
+    change = Swap { position: at(strand, index), to: strand.read(to) }
     (written(change.protein(dna, version)), change.verdict(dna, version))
   })
 
@@ -51,7 +51,7 @@ test "the quick verdict agrees with the whole protein, for every change to the s
   (dna, version) = sample(small_gene, strand)
   for index in -2..small_gene.size + 2 {
     for to in Base.all {
-      change = Change { position: at(strand, index), to }
+      change = Swap { position: at(strand, index), to }
       expect change.quick_verdict(dna, version) == change.verdict(dna, version)
     }
   }
@@ -59,7 +59,7 @@ test "the quick verdict agrees with the whole protein, for every change to the s
 
 // Changes a letter of the moth's chromosome, on the version's own strand.
 fn try_on_moth(version: Version, position: Int, to: Base) -> (Text, Verdict) {
-  change = Change { position, to: version.strand().read(to) }
+  change = Swap { position, to: version.strand().read(to) }
   (written(change.protein(moth.dna, version)), change.quick_verdict(moth.dna, version))
 }
 
@@ -214,7 +214,7 @@ fn check_with_model(dna: Dna, version: Version, is_chosen: fn(Int) -> Bool) {
       for to in Base.all.filter(base => base.letter != piece[j..j + 1]) {
         changed[i] = "{piece[..j]}{to.letter}{piece[j + 1..]}"
         after = model_reading(usual, changed)
-        change = Change { position, to: strand.read(to) }
+        change = Swap { position, to: strand.read(to) }
         expect (position, to, written(change.protein(dna, version)))
           == (position, to, after.protein)
 

@@ -1,5 +1,5 @@
 import ./bases { Strand }
-import ./change { Change, Verdict }
+import ./change { Swap, Verdict }
 import ./dna { Dna }
 import ./span { Span }
 import ./version { Version }
@@ -23,15 +23,15 @@ pub fn Gene.exon_number(self, position: Int) -> Int? {
   if @strand() == :forward { index + 1 } else { @exon_spans().size - index }
 }
 
-pub fn Gene.worst_verdict(self, dna: Dna, change: Change) -> Verdict {
+pub fn Gene.worst_verdict(self, dna: Dna, swap: Swap) -> Verdict {
   claim (result == :unchanged)
-    == every version in @versions { change.quick_verdict(dna, version) == :unchanged }
+    == every version in @versions { swap.quick_verdict(dna, version) == :unchanged }
   claim (result == :cut_short)
-    == any version in @versions { change.quick_verdict(dna, version) == :cut_short }
+    == any version in @versions { swap.quick_verdict(dna, version) == :cut_short }
 
   var worst = Verdict.unchanged
   for version in @versions {
-    verdict = change.quick_verdict(dna, version)
+    verdict = swap.quick_verdict(dna, version)
     if Int(verdict) > Int(worst) { worst = verdict }
   }
 

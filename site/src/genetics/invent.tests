@@ -1,5 +1,5 @@
 import ./bases { spell }
-import ./change { Change, compare }
+import ./change { Swap, compare }
 
 test "genes are in order, run both ways, and stay out of the centromere" {
   for i in 1..moth.genes.size {
@@ -58,7 +58,7 @@ test "the quick verdict agrees with the whole protein, in and around the exons o
       before = version.protein(moth.dna)
       for position in exon.start - 3..exon.end + 3 {
         for to in Base.all {
-          change = Change { position, to }
+          change = Swap { position, to }
           joined = change.splice(moth.dna, version)
           slow = compare(version, joined, before, change.protein(moth.dna, version))
           expect change.quick_verdict(moth.dna, version) == slow

@@ -1,5 +1,5 @@
 // What a change does to one version, in a form for a student to read.
-import ./change { Change, Verdict, compare, offset_in }
+import ./change { Swap, Verdict, compare, offset_in }
 import ./chromosome { Gene }
 import ./code { Amino }
 import ./dna { Dna }
@@ -16,7 +16,7 @@ pub fn Source.is_new(self) -> Bool { @usual_number is none }
 // There's a source for each amino acid of `after`, and then one for its stop if it has one.
 pub data Report { before: List<Amino>, after: List<Amino>, verdict: Verdict, sources: List<Source> }
 
-pub fn Report.new(dna: Dna, version: Version, change: Change?) -> Report {
+pub fn Report.new(dna: Dna, version: Version, change: Swap?) -> Report {
   claim result.before == version.protein(dna)
   claim result.after
     == if change is some(made) { made.protein(dna, version) } else { result.before }
@@ -79,7 +79,7 @@ pub fn describe_place(gene: Gene, version: Version, position: Int) -> Text {
 }
 
 // Why the protein comes out as it does. It begins with the textbook's word for that.
-pub fn explain(dna: Dna, version: Version, change: Change) -> Text {
+pub fn explain(dna: Dna, version: Version, change: Swap) -> Text {
   match version.role_of(change.position) {
     :outside => "Outside: this version doesn't reach the letter."
     :in_gap => "Intronic: the letter is cut out with the rest of its gap."

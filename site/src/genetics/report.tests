@@ -5,7 +5,7 @@ import ./invent { moth }
 fn read_out(index: Int, to: Base) -> List<Text> {
   (dna, version) = sample(small_gene, :forward)
   gene = Gene { name: "TEST1", job: "", versions: [version] }
-  change = Change { position: at(:forward, index), to }
+  change = Swap { position: at(:forward, index), to }
   report = Report(dna, version, change)
   (from, until) = report.new_part()
   [
@@ -87,7 +87,7 @@ test "a triplet is shown as kept just if it's still reached in step, and means t
     for position in by_gaps + [usual_firsts[0], usual_firsts[usual.size - 1]] {
       firsts = walk(version, position)
       for to in Base.all.filter(base => base != moth.dna.letter(:forward, position)) {
-        report = Report(moth.dna, version, Change { position, to })
+        report = Report(moth.dna, version, Swap { position, to })
         (from, until) = report.new_part()
         var kept = List<Int>()
         for i, amino in report.after {
@@ -128,7 +128,7 @@ test "every change to a splice signal or a stop says where reading ends, if the 
     signals = gaps.flat_map(gap => [gap.start, gap.start + 1, gap.end - 2, gap.end - 1])
     for position in signals + version.triplet_positions(before.size + 1) {
       for to in Base.all {
-        change = Change { position, to }
+        change = Swap { position, to }
         said = explain(moth.dna, version, change)
         expect (change, said.cut_text(". ").1 else "")
           == (change, model_ending(version, position, before, change.protein(moth.dna, version)))

@@ -1,6 +1,6 @@
 // The letter that's chosen, and what it has been changed to. Only one letter is changed at a time.
 import ../genetics/bases { Base, Strand }
-import ../genetics/change { Change }
+import ../genetics/change { Swap }
 import ../genetics/invent { moth }
 import ../genetics/span { Position }
 import ./camera
@@ -11,10 +11,10 @@ pub var letter: Letter? = none
 
 pub live change = change_for(@letter)
 
-fn change_for(chosen: Letter?) -> Change? {
+fn change_for(chosen: Letter?) -> Swap? {
   Letter { position, strand, base } = try chosen
   if base == moth.dna.letter(strand, position) { return none }
-  Change { position, to: strand.read(base) }
+  Swap { position, to: strand.read(base) }
 }
 
 // A letter as it now stands.

@@ -1,5 +1,5 @@
 // Each version of a gene has a lane, where its exons are boxes on a line.
-import ../genetics/change { Change }
+import ../genetics/change { Swap }
 import ../genetics/invent { moth }
 import ../genetics/report { Report }
 import ../genetics/span { Span }
@@ -53,7 +53,7 @@ view Lane(version: Version) {
   }
 }
 
-fn change_within(version: Version) -> Change? {
+fn change_within(version: Version) -> Swap? {
   change = try choice.change
   if version.exons.extent().has(change.position) { change } else { none }
 }

@@ -1,7 +1,7 @@
 // Under each letter of a gene is a square for each letter that it could become, in the color of the
 // worst that would happen to any version. It shows at a glance how forgiving third letters are.
 import ../genetics/bases { Base }
-import ../genetics/change { Change, Verdict }
+import ../genetics/change { Swap, Verdict }
 import ../genetics/invent { moth }
 import ../genetics/span { Position, Span }
 import ../state/camera
@@ -22,7 +22,7 @@ fn try_all(position: Position) -> List<(Base, Verdict)> {
   gene = moth.gene_at(position) else return []
   others = Base.all.filter(base => base != moth.dna.letter(gene.strand(), position))
   others.map(
-    base => (base, gene.worst_verdict(moth.dna, Change { position, to: gene.strand().read(base) }))
+    base => (base, gene.worst_verdict(moth.dna, Swap { position, to: gene.strand().read(base) }))
   )
 }
 

@@ -2,59 +2,54 @@
 part of change
 
 // A change is never blamed for a protein that it has nothing to do with.
-pub proof fn is_harmless_elsewhere(change: Change, dna: Dna, version: Version) {
-  require version.starts_on(dna) and not version.exons.has(change.position)
-  require version.role_of(change.position) is not :splice_signal(_)
-  claim change.protein(dna, version) == version.protein(dna)
+pub proof fn is_harmless_elsewhere(swap: Swap, dna: Dna, version: Version) {
+  require version.starts_on(dna) and not version.exons.has(swap.position)
+  require version.role_of(swap.position) is not :splice_signal(_)
+  claim swap.protein(dna, version) == version.protein(dna)
 
-  prove change.join(dna, version.exons) == dna.join(version.exons)
+  prove swap.join(dna, version.exons) == dna.join(version.exons)
 }
 
 // After a change in an exon, each amino acid still comes from its triplet's three letters, even if
 // the changed one is on the far side of a gap from the others.
-pub proof fn changed_triplet_is_read_as_one(
-  change: Change,
-  dna: Dna,
-  version: Version,
-  number: Int,
-) {
-  require version.exons.has(change.position) and 1 <= number <= version.coding_size / 3
-  claim if change.protein(dna, version).get(number - 1) is some(amino) {
-    amino == change.amino(dna, version, number)
+pub proof fn changed_triplet_is_read_as_one(swap: Swap, dna: Dna, version: Version, number: Int) {
+  require version.exons.has(swap.position) and 1 <= number <= version.coding_size / 3
+  claim if swap.protein(dna, version).get(number - 1) is some(amino) {
+    amino == swap.amino(dna, version, number)
   }
 }
 
 // Nothing before the start or after the stop matters, even if it leaves a gap in the message.
-pub proof fn is_harmless_outside_the_triplets(change: Change, dna: Dna, version: Version) {
+pub proof fn is_harmless_outside_the_triplets(swap: Swap, dna: Dna, version: Version) {
   require version.works_on(dna)
-  require version.is_before_start(change.position) or version.is_after_stop(change.position)
-  claim change.protein(dna, version) == version.protein(dna)
+  require version.is_before_start(swap.position) or version.is_after_stop(swap.position)
+  claim swap.protein(dna, version) == version.protein(dna)
 
-  joined = change.splice(dna, version)
+  joined = swap.splice(dna, version)
   start = joined.read_before(version.to_chromosome(1))
-  stays_in_step(change, dna, version, version.coding_size)
+  stays_in_step(swap, dna, version, version.coding_size)
   prove every i in 0..version.coding_size / 3 {
-    change.read_at(dna, joined, start + 3 * i) == version.amino(dna, i + 1)
+    swap.read_at(dna, joined, start + 3 * i) == version.amino(dna, i + 1)
   } by {
-    stays_in_step(change, dna, version, 3 * i + 1)
-    stays_in_step(change, dna, version, 3 * i + 2)
-    stays_in_step(change, dna, version, 3 * i + 3)
+    stays_in_step(swap, dna, version, 3 * i + 1)
+    stays_in_step(swap, dna, version, 3 * i + 2)
+    stays_in_step(swap, dna, version, 3 * i + 3)
   }
 
   runs_from_start_to_stop(version, dna)
 }
 
 // After such a change, each coding letter is as far from the start in the message as it was.
-proof fn stays_in_step(change: Change, dna: Dna, version: Version, coding: Int) {
-  require version.is_before_start(change.position) or version.is_after_stop(change.position)
+proof fn stays_in_step(swap: Swap, dna: Dna, version: Version, coding: Int) {
+  require version.is_before_start(swap.position) or version.is_after_stop(swap.position)
   require 1 <= coding <= version.coding_size
 
-  spec joined = change.splice(dna, version)
+  spec joined = swap.splice(dna, version)
   spec first = version.to_chromosome(1)
   spec position = version.to_chromosome(coding)
   spec offset = joined.read_before(first) + coding - 1
   claim 0 <= offset < joined.size and joined.position_of(offset) == position
-  claim position != change.position
+  claim position != swap.position
 
   last = version.to_chromosome(version.coding_size)
 
@@ -63,7 +58,7 @@ proof fn stays_in_step(change: Change, dna: Dna, version: Version, coding: Int) 
   keeps_order(version.exons, last, position)
 
   // A gap that stays in moves both the start and the letter, or neither.
-  if version.role_of(change.position) is :splice_signal(gap) {
+  if version.role_of(swap.position) is :splice_signal(gap) {
     kept_gap_moves_the_rest(version.exons, gap, first)
     kept_gap_moves_the_rest(version.exons, gap, position)
   }
@@ -73,14 +68,14 @@ proof fn stays_in_step(change: Change, dna: Dna, version: Version, coding: Int) 
 
 // A change to a triplet is silent, loses the start, makes a stop, loses the stop or swaps one amino
 // acid. None of that depends on whether the triplet is split between exons.
-pub proof fn changes_one_triplet(change: Change, dna: Dna, version: Version, coding: Int) {
-  require version.works_on(dna) and version.to_coding(change.position) == coding
+pub proof fn changes_one_triplet(swap: Swap, dna: Dna, version: Version, coding: Int) {
+  require version.works_on(dna) and version.to_coding(swap.position) == coding
 
   spec number = triplet_of(coding)
   spec was = version.amino(dna, number)
-  spec now = change.amino(dna, version, number)
+  spec now = swap.amino(dna, version, number)
   spec before = version.protein(dna)
-  spec after = change.protein(dna, version)
+  spec after = swap.protein(dna, version)
   spec is_start_lost = number == 1 and now != was
   claim if now == was { after == before }
   claim after.is_empty() == is_start_lost
@@ -92,22 +87,22 @@ pub proof fn changes_one_triplet(change: Change, dna: Dna, version: Version, cod
   }
 
   runs_from_start_to_stop(version, dna)
-  prove change.splice(dna, version) == version.exons
+  prove swap.splice(dna, version) == version.exons
   prove every i in 0..version.coding_size / 3 {
-    change.read_at(dna, version.exons, version.lead + 3 * i)
+    swap.read_at(dna, version.exons, version.lead + 3 * i)
       == if i + 1 == number { now } else { version.amino(dna, i + 1) }
   }
 
   // Only one triplet differs, so reading can end only there, at the usual stop or beyond it.
-  prove change.read_at(dna, version.exons, version.lead) == if number == 1 { now } else { :met }
-  prove change.read_at(dna, version.exons, version.lead + 3 * (number - 1)) == now
+  prove swap.read_at(dna, version.exons, version.lead) == if number == 1 { now } else { :met }
+  prove swap.read_at(dna, version.exons, version.lead + 3 * (number - 1)) == now
   prove if number <= before.size {
-    was != :stop and change.read_at(dna, version.exons, version.lead + 3 * before.size) == :stop
+    was != :stop and swap.read_at(dna, version.exons, version.lead + 3 * before.size) == :stop
   }
 
   prove version.exons.read_before(version.to_chromosome(1)) == version.lead
   prove if 0 < after.size <= before.size {
-    change.read_at(dna, version.exons, version.lead + 3 * after.size) == :stop
+    swap.read_at(dna, version.exons, version.lead + 3 * after.size) == :stop
   }
 
   prove if after.size < before.size {
@@ -116,28 +111,28 @@ pub proof fn changes_one_triplet(change: Change, dna: Dna, version: Version, cod
 
   prove if after.size > before.size {
     after[before.size] != :stop
-      and change.read_at(dna, version.exons, version.lead + 3 * before.size) != :stop
+      and swap.read_at(dna, version.exons, version.lead + 3 * before.size) != :stop
   }
 
   prove if after.size >= number { after[number - 1] == now and now != :stop }
 }
 
 // The preview squares have the verdict that making the whole protein again would give.
-pub proof fn quick_verdict_agrees(change: Change, dna: Dna, version: Version) {
+pub proof fn quick_verdict_agrees(swap: Swap, dna: Dna, version: Version) {
   require version.works_on(dna)
-  claim change.quick_verdict(dna, version) == change.verdict(dna, version)
+  claim swap.quick_verdict(dna, version) == swap.verdict(dna, version)
 
   runs_from_start_to_stop(version, dna)
-  match version.role_of(change.position) {
-    :coding(coding) => changes_one_triplet(change, dna, version, coding)
-    :before_start | :after_stop => is_harmless_outside_the_triplets(change, dna, version)
-    :outside | :in_gap => is_harmless_elsewhere(change, dna, version)
+  match version.role_of(swap.position) {
+    :coding(coding) => changes_one_triplet(swap, dna, version, coding)
+    :before_start | :after_stop => is_harmless_outside_the_triplets(swap, dna, version)
+    :outside | :in_gap => is_harmless_elsewhere(swap, dna, version)
     :splice_signal(_) => {}
   }
 }
 
 // Whether reading meets a stop that begins earlier in the changed message than the usual stop.
-spec fn Change.stops_early(self, dna: Dna, version: Version) -> Bool {
+spec fn Swap.stops_early(self, dna: Dna, version: Version) -> Bool {
   joined = @splice(dna, version)
   end = joined.read_before(version.to_chromosome(1)) + 3 * @protein(dna, version).size
   end < joined.read_before(version.to_chromosome(version.coding_size - 2))
@@ -146,33 +141,33 @@ spec fn Change.stops_early(self, dna: Dna, version: Version) -> Bool {
 }
 
 // A protein is cut short if there's none, or if it stops early without all of the usual one.
-pub proof fn means_cut_short(change: Change, dna: Dna, version: Version) {
+pub proof fn means_cut_short(swap: Swap, dna: Dna, version: Version) {
   require version.works_on(dna)
 
   spec before = version.protein(dna)
-  spec after = change.protein(dna, version)
-  spec is_cut_short = change.verdict(dna, version) == :cut_short
+  spec after = swap.protein(dna, version)
+  spec is_cut_short = swap.verdict(dna, version) == :cut_short
   claim is_cut_short
-    == (after.is_empty() or (change.stops_early(dna, version) and not after.starts_with(before)))
+    == (after.is_empty() or (swap.stops_early(dna, version) and not after.starts_with(before)))
   claim if after.size < before.size { is_cut_short }
 
   // A gap that stays in can only move the usual stop further from the start.
   (start, stop) = (version.to_chromosome(1), version.to_chromosome(version.coding_size - 2))
   keeps_order(version.exons, start, stop)
-  if version.role_of(change.position) is :splice_signal(gap) {
+  if version.role_of(swap.position) is :splice_signal(gap) {
     kept_gap_moves_the_rest(version.exons, gap, start)
     kept_gap_moves_the_rest(version.exons, gap, stop)
   }
 }
 
 // A student is always told if an early stop costs a protein any one of its usual amino acids.
-pub proof fn loss_is_cut_short(change: Change, dna: Dna, version: Version, lost: Int) {
-  require version.works_on(dna) and change.stops_early(dna, version)
+pub proof fn loss_is_cut_short(swap: Swap, dna: Dna, version: Version, lost: Int) {
+  require version.works_on(dna) and swap.stops_early(dna, version)
   require 0 <= lost < version.protein(dna).size
-  require change.protein(dna, version).get(lost) != version.protein(dna)[lost]
-  claim change.quick_verdict(dna, version) == :cut_short
+  require swap.protein(dna, version).get(lost) != version.protein(dna)[lost]
+  claim swap.quick_verdict(dna, version) == :cut_short
 
   // The card's verdict follows the rule, and the preview square has the same one.
-  means_cut_short(change, dna, version)
-  quick_verdict_agrees(change, dna, version)
+  means_cut_short(swap, dna, version)
+  quick_verdict_agrees(swap, dna, version)
 }
