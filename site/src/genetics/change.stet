@@ -1,11 +1,15 @@
-// What changing one letter does to a version's protein.
+// What a change does to a version's protein.
 import ./bases { Base, Strand, partner }
 import ./code { Amino, amino_at, decode, translate }
 import ./dna { Dna }
 import ./exons { Exons, keeps_order, kept_gap_moves_the_rest }
+import ./indel { Indel }
+import ./message { Message }
 import ./version { Version, runs_from_start_to_stop, triplet_of }
 
 part proofs/change
+
+pub type Change = swap(Swap) | indel(Indel)
 
 // `to` is the forward strand's new letter. The reverse strand gets its partner.
 pub data Swap { position: Int, to: Base }
@@ -20,6 +24,14 @@ pub fn Swap.letter(self, dna: Dna, strand: Strand, position: Int) -> Base {
   if position == @position { strand.read(@to) } else { dna.letter(strand, position) }
 }
 
+// The letter at a position of the usual chromosome. Only a swap makes that a different one.
+pub fn Change.letter(self, dna: Dna, strand: Strand, position: Int) -> Base {
+  match self {
+    :swap(swap) => swap.letter(dna, strand, position)
+    :indel(_) => dna.letter(strand, position)
+  }
+}
+
 // These go from the mildest to the worst.
 pub table Verdict | label: Str {
   unchanged       | "Unchanged"
@@ -27,66 +39,83 @@ pub table Verdict | label: Str {
   cut_short       | "Cut short"
 }
 
-// `joined` is the message that `after` was read from.
-pub fn compare(version: Version, joined: Exons, before: [Amino], after: [Amino]) -> Verdict {
+// `message` is what `after` was read from.
+pub fn compare(version: Version, message: Message, before: [Amino], after: [Amino]) -> Verdict {
   // Nobody is told that a protein is unchanged if any of it is different or missing.
   claim (result == :unchanged)
     == (after.size == before.size and every i in 0..before.size { after[i] == before[i] })
 
   if after == before { return :unchanged }
   if after.starts_with(before) { return :altered }
+  if after.is_empty() { return :cut_short }
 
-  // An empty protein ends before the usual stop too, and one that meets no stop never does.
-  end = offset_in(joined, version, 1) + 3 * after.size
-  if end < offset_in(joined, version, version.coding_size - 2) { :cut_short } else { :altered }
+  end = message.place_of(version.to_chromosome(1)) + 3 * after.size
+  usual_stop = message.place_of(version.to_chromosome(version.coding_size - 2))
+  meets_stop = end + 3 <= message.size()
+  if meets_stop and end < usual_stop { :cut_short } else { :altered }
 }
 
-// Where a coding position is in the version's message, which may have a gap left in.
-pub fn offset_in(joined: Exons, version: Version, coding: Int) -> Int {
-  joined.offset_of(version.to_chromosome(coding)) else panic("a change never cuts out an exon")
+pub fn Change.verdict(self, dna: Dna, version: Version) -> Verdict {
+  compare(version, @message(dna, version), version.protein(dna), @protein(dna, version))
 }
 
-pub fn Swap.verdict(self, dna: Dna, version: Version) -> Verdict {
-  compare(version, @splice(dna, version), version.protein(dna), @protein(dna, version))
+// A gap whose splice signal is broken stays in the message.
+pub fn Change.message(self, dna: Dna, version: Version) -> Message {
+  match self {
+    :swap(swap) => Message.of(swap.splice(dna, version))
+    :indel(indel) => Message.after(indel, version.exons)
+  }
 }
 
-// Makes the whole protein again from the changed chromosome. A gap whose splice signal is broken
-// stays in the message, and without its ATG a version makes no protein.
-pub fn Swap.protein(self, dna: Dna, version: Version) -> List<Amino> {
-  spec joined = @splice(dna, version)
-  spec start = joined.read_before(version.to_chromosome(1))
-  spec triplets = (joined.size - start) / 3
+// Makes the whole protein again from the changed message. There's none unless the usual start's A
+// remains, and still begins ATG.
+pub fn Change.protein(self, dna: Dna, version: Version) -> List<Amino> {
+  spec changed = @message(dna, version)
+  spec start = changed.place_of(version.to_chromosome(1))
+  spec triplets = (changed.size() - start) / 3
   claim never panics except ["deep recursion"]
 
   // It runs from the ATG to the first stop or the end of the message, and leaves nothing out.
-  claim result.is_empty() == (@read_at(dna, joined, start) != :met)
+  claim (result.size > 0)
+    == (changed.has(version.to_chromosome(1))
+      and triplets > 0
+      and @read_at(dna, changed, start) == :met)
   claim result.size <= triplets
   claim every i in 0..result.size {
-    result[i] == @read_at(dna, joined, start + 3 * i) and result[i] != :stop
+    result[i] == @read_at(dna, changed, start + 3 * i) and result[i] != :stop
   }
 
-  claim if 0 < result.size < triplets { @read_at(dna, joined, start + 3 * result.size) == :stop }
+  claim if 0 < result.size < triplets { @read_at(dna, changed, start + 3 * result.size) == :stop }
 
-  exons = @splice(dna, version)
-  prove triplets >= 1 by {
-    // A gap that stays in moves the start by no more than it adds to the message.
-    if version.role_of(@position) is :splice_signal(gap) {
-      kept_gap_moves_the_rest(version.exons, gap, version.to_chromosome(1))
-    }
-  }
-
-  lead = offset_in(exons, version, 1)
-  message = @join(dna, exons)
-  if amino_at(message[lead..], 0) == :met { translate(message[lead..]) } else { [] }
+  message = @message(dna, version)
+  first = version.to_chromosome(1)
+  lead = message.place_of(first)
+  if not message.has(first) or lead + 3 > message.size() { return [] }
+  letters = @join(dna, message)
+  if amino_at(letters[lead..], 0) == :met { translate(letters[lead..]) } else { [] }
 }
 
 // What the three letters from an offset in the message stand for, after the change.
-pub spec fn Swap.read_at(self, dna: Dna, exons: Exons, offset: Int) -> Amino {
+pub spec fn Change.read_at(self, dna: Dna, message: Message, offset: Int) -> Amino {
   decode(
-    @letter(dna, exons.strand, exons.position_of(offset)),
-    @letter(dna, exons.strand, exons.position_of(offset + 1)),
-    @letter(dna, exons.strand, exons.position_of(offset + 2)),
+    @letter_in(dna, message, offset),
+    @letter_in(dna, message, offset + 1),
+    @letter_in(dna, message, offset + 2),
   )
+}
+
+fn Change.letter_in(self, dna: Dna, message: Message, offset: Int) -> Base {
+  match message.spot(offset) {
+    :usual(position) => @letter(dna, message.joined.strand, position)
+    :inserted(index) => message.inserted[index]
+  }
+}
+
+fn Change.join(self, dna: Dna, message: Message) -> List<Base> {
+  claim result.size == message.size()
+  claim every offset in 0..message.size() { result[offset] == @letter_in(dna, message, offset) }
+
+  List.filled_by(message.size(), offset => @letter_in(dna, message, offset))
 }
 
 // The pieces that are joined into the message, after the change.
@@ -109,15 +138,6 @@ spec fn Swap.breaks(self, dna: Dna, exons: Exons, gap: Int) -> Bool {
   exons.is_signal(gap, @position) and @to != dna.letter(:forward, @position)
 }
 
-fn Swap.join(self, dna: Dna, exons: Exons) -> List<Base> {
-  claim result.size == exons.size
-  claim every offset in 0..exons.size {
-    result[offset] == @letter(dna, exons.strand, exons.position_of(offset))
-  }
-
-  List.filled_by(exons.size, offset => @letter(dna, exons.strand, exons.position_of(offset)))
-}
-
 // A triplet's letters after the change.
 pub fn Swap.triplet(self, dna: Dna, version: Version, number: Int) -> List<Base> {
   version.triplet_positions(number).map(position => @letter(dna, version.strand(), position))
@@ -137,7 +157,7 @@ pub fn Swap.quick_verdict(self, dna: Dna, version: Version) -> Verdict {
       if amino == version.amino(dna, number) { return :unchanged }
       if amino == :stop or number == 1 { :cut_short } else { :altered }
     }
-    :splice_signal(_) => @verdict(dna, version)
+    :splice_signal(_) => Change.swap(self).verdict(dna, version)
     else => :unchanged
   }
 }

@@ -1,4 +1,4 @@
-import ./helpers { at, sample, small_gene, written }
+import ./helpers { at, deletion, insertion, sample, small_gene, written }
 import ./invent { moth }
 import ./report { explain }
 
@@ -6,7 +6,7 @@ import ./report { explain }
 fn try_change(index: Int, to: Base) -> (Text, Verdict) {
   answers = Strand.all.map(strand => {
     (dna, version) = sample(small_gene, strand)
-    change = Swap { position: at(strand, index), to: strand.read(to) }
+    change = Change.swap(Swap { position: at(strand, index), to: strand.read(to) })
     (written(change.protein(dna, version)), change.verdict(dna, version))
   })
 
@@ -51,16 +51,71 @@ test "the quick verdict agrees with the whole protein, for every change to the s
   (dna, version) = sample(small_gene, strand)
   for index in -2..small_gene.size + 2 {
     for to in Base.all {
-      change = Swap { position: at(strand, index), to }
-      expect change.quick_verdict(dna, version) == change.verdict(dna, version)
+      swap = Swap { position: at(strand, index), to }
+      expect swap.quick_verdict(dna, version) == Change.swap(swap).verdict(dna, version)
     }
   }
 }
 
+// Makes a deletion or an insertion just as it's given, and checks that both strands agree.
+fn try_indel(gene: Str, make: fn(Strand) -> Indel) -> (Text, Verdict) {
+  answers = Strand.all.map(strand => {
+    (dna, version) = sample(gene, strand)
+    change = Change.indel(make(strand))
+    (written(change.protein(dna, version)), change.verdict(dna, version))
+  })
+
+  expect answers[0] == answers[1]
+  answers[0]
+}
+
+fn try_deleting(index: Int, count: Int, gene: Str = small_gene) -> (Text, Verdict) {
+  try_indel(gene, strand => deletion(strand, index, count))
+}
+
+fn try_inserting(index: Int, text: Str) -> (Text, Verdict) {
+  try_indel(small_gene, strand => insertion(strand, index, text))
+}
+
+test "a frameshift is read on across the gaps" {
+  // ATG TG|G AAT |ACT AAG GCT GA
+  expect try_deleting(14, 1) == ("MWNTKA", :altered)
+
+  // ATG cTG |GAA AT|A CTA AGG CTG A
+  expect try_inserting(4, "C") == ("MLEILRL", :altered)
+  expect try_inserting(6, "A") == ("M", :cut_short)
+}
+
+test "a shorter protein is only altered if it ends at the usual stop, where that was, or at none" {
+  expect try_deleting(14, 3) == ("MWY", :altered)
+  expect try_deleting(6, 6, gene: "ATGCCCGGGTAATGAC") == ("MP", :altered)
+  expect try_deleting(7, 9, gene: "ATGCCCGGGTAATGAC") == ("MP", :altered)
+
+  // This stop begins one letter before the place of the usual one.
+  expect try_deleting(7, 6, gene: "ATGCCCTGGTAATGAC") == ("MP", :cut_short)
+}
+
+test "a gap that stays in is read as it's changed" {
+  // ATG TGg cca gGA AAT |ACT AAG GCT GA
+  expect try_deleting(8, 1) == ("MWPGNTKA", :altered)
+
+  // ATG TGg taa
+  expect try_inserting(7, "TAA") == ("MW", :cut_short)
+  expect try_inserting(8, "TAA") == ("MWKY", :unchanged)
+}
+
+test "there's a protein only if the usual A remains and begins ATG" {
+  expect try_deleting(1, 3, gene: "CATGATGCCCTAA") == ("", :cut_short)
+  expect try_deleting(2, 3, gene: "CATGATGCCCTAA") == ("MP", :altered)
+  expect try_deleting(3, 10, gene: "CATGATGCCCTAA") == ("", :cut_short)
+  expect try_inserting(2, "C") == ("", :cut_short)
+  expect try_deleting(-3, 5) == ("MWKY", :unchanged)
+}
+
 // Changes a letter of the moth's chromosome, on the version's own strand.
 fn try_on_moth(version: Version, position: Int, to: Base) -> (Text, Verdict) {
-  change = Swap { position, to: version.strand().read(to) }
-  (written(change.protein(moth.dna, version)), change.quick_verdict(moth.dna, version))
+  swap = Swap { position, to: version.strand().read(to) }
+  (written(Change.swap(swap).protein(moth.dna, version)), swap.quick_verdict(moth.dna, version))
 }
 
 test "an early stop cuts a protein short, unless all of the usual one comes before it" {
@@ -214,13 +269,13 @@ fn check_with_model(dna: Dna, version: Version, is_chosen: fn(Int) -> Bool) {
       for to in Base.all.filter(base => base.letter != piece[j..j + 1]) {
         changed[i] = "{piece[..j]}{to.letter}{piece[j + 1..]}"
         after = model_reading(usual, changed)
-        change = Swap { position, to: strand.read(to) }
-        expect (position, to, written(change.protein(dna, version)))
+        swap = Swap { position, to: strand.read(to) }
+        expect (position, to, written(Change.swap(swap).protein(dna, version)))
           == (position, to, after.protein)
 
-        verdict = change.quick_verdict(dna, version)
+        verdict = swap.quick_verdict(dna, version)
         expect (position, to, verdict) == (position, to, model_verdict(before, after))
-        expect fits(explain(dna, version, change).cut(':').0, verdict)
+        expect fits(explain(dna, version, swap).cut(':').0, verdict)
       }
     }
   }

@@ -80,12 +80,17 @@ spec fn letters_left_of(spans: [Span], position: Int) -> Int {
   spans.sum(exon => min(max(position, exon.start), exon.end) - exon.start)
 }
 
+// The number of letters of exons that lie to the left of a position.
+pub fn Exons.count_left_of(self, position: Int) -> Int {
+  @spans.sum(exon => min(max(position, exon.start), exon.end) - exon.start)
+}
+
 pub fn Exons.offset_of(self, position: Int) -> Int? {
   claim (result is not none) == @has(position)
   claim if result is some(offset) { offset == @read_before(position) and 0 <= offset < @size }
 
   if not @has(position) { return none }
-  @flip(@spans.sum(exon => min(max(position, exon.start), exon.end) - exon.start))
+  @flip(@count_left_of(position))
 }
 
 pub fn Exons.position_of(self, offset: Int) -> Int {

@@ -1,5 +1,5 @@
 import ./bases { spell }
-import ./change { Swap, compare }
+import ./change { Change, Swap, compare }
 
 test "genes are in order, run both ways, and stay out of the centromere" {
   for i in 1..moth.genes.size {
@@ -58,10 +58,10 @@ test "the quick verdict agrees with the whole protein, in and around the exons o
       before = version.protein(moth.dna)
       for position in exon.start - 3..exon.end + 3 {
         for to in Base.all {
-          change = Swap { position, to }
-          joined = change.splice(moth.dna, version)
-          slow = compare(version, joined, before, change.protein(moth.dna, version))
-          expect change.quick_verdict(moth.dna, version) == slow
+          swap = Swap { position, to }
+          message = Change.swap(swap).message(moth.dna, version)
+          slow = compare(version, message, before, Change.swap(swap).protein(moth.dna, version))
+          expect swap.quick_verdict(moth.dna, version) == slow
         }
       }
     }

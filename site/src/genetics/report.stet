@@ -1,22 +1,21 @@
 // What a change does to one version, in a form for a student to read.
-import ./change { Swap, Verdict, compare, offset_in }
+import ./change { Change, Swap, Verdict, compare }
 import ./chromosome { Gene }
 import ./code { Amino }
 import ./dna { Dna }
-import ./exons { Exons }
-import ./span { Position }
+import ./message { Message, Spot }
 import ./version { Version, triplet_of }
 
 // Where a triplet that's read begins. It has a number if one of the usual protein's triplets begins
 // there too, and means the same.
-pub data Source { position: Position, usual_number: Int? = none }
+pub data Source { spot: Spot, usual_number: Int? = none }
 
 pub fn Source.is_new(self) -> Bool { @usual_number is none }
 
 // There's a source for each amino acid of `after`, and then one for its stop if it has one.
 pub data Report { before: List<Amino>, after: List<Amino>, verdict: Verdict, sources: List<Source> }
 
-pub fn Report.new(dna: Dna, version: Version, change: Swap?) -> Report {
+pub fn Report.new(dna: Dna, version: Version, change: Change?) -> Report {
   claim result.before == version.protein(dna)
   claim result.after
     == if change is some(made) { made.protein(dna, version) } else { result.before }
@@ -24,22 +23,28 @@ pub fn Report.new(dna: Dna, version: Version, change: Swap?) -> Report {
 
   before = version.protein(dna)
   after = change?.protein(dna, version) else before
-  joined = change?.splice(dna, version) else version.exons
-  sources = find_sources(version, joined, before, after)
-  Report { verdict: compare(version, joined, before, after), before, after, sources }
+  message = change?.message(dna, version) else Message.of(version.exons)
+  sources = find_sources(version, message, before, after)
+  Report { verdict: compare(version, message, before, after), before, after, sources }
 }
 
 // This goes by where each triplet is read, since the two proteins may be spelled alike by chance.
-fn find_sources(version: Version, joined: Exons, before: [Amino], after: [Amino]) -> List<Source> {
+fn find_sources(
+  version: Version,
+  message: Message,
+  before: [Amino],
+  after: [Amino],
+) -> List<Source> {
   if after.is_empty() { return [] }
-  lead = offset_in(joined, version, 1)
-  count = min(after.size + 1, (joined.size - lead) / 3)
+  lead = message.place_of(version.to_chromosome(1))
+  count = min(after.size + 1, (message.size() - lead) / 3)
   List.filled_by(count, i => {
-    position = joined.position_of(lead + 3 * i)
-    coding = version.to_coding(position) else return Source { position }
+    spot = message.spot(lead + 3 * i)
+    :usual(position) = spot else return Source { spot }
+    coding = version.to_coding(position) else return Source { spot }
     number = triplet_of(coding)
-    if coding % 3 != 1 or before.get(number - 1) != after.get(i) { return Source { position } }
-    Source { position, usual_number: number }
+    if coding % 3 != 1 or before.get(number - 1) != after.get(i) { return Source { spot } }
+    Source { spot, usual_number: number }
   })
 }
 
@@ -79,21 +84,25 @@ pub fn describe_place(gene: Gene, version: Version, position: Int) -> Text {
 }
 
 // Why the protein comes out as it does. It begins with the textbook's word for that.
-pub fn explain(dna: Dna, version: Version, change: Swap) -> Text {
-  match version.role_of(change.position) {
+pub fn explain(dna: Dna, version: Version, swap: Swap) -> Text {
+  match version.role_of(swap.position) {
     :outside => "Outside: this version doesn't reach the letter."
     :in_gap => "Intronic: the letter is cut out with the rest of its gap."
     :before_start | :after_stop => "Untranslated: the letter is in the message, but isn't read."
     :splice_signal(gap) => {
       size = version.exons.gaps()[gap].size()
       reason = "Splice site lost: the gap's {size.with_commas()} letters stay in the message."
-      with_ending(reason, version, Report(dna, version, change))
+      with_ending(reason, version, Report(dna, version, Change.swap(swap)))
     }
     :coding(coding) => {
       number = triplet_of(coding)
       was = version.amino(dna, number)
-      reason = explain_triplet(number, was, change.amino(dna, version, number))
-      if was == :stop { with_ending(reason, version, Report(dna, version, change)) } else { reason }
+      reason = explain_triplet(number, was, swap.amino(dna, version, number))
+      if was == :stop {
+        with_ending(reason, version, Report(dna, version, Change.swap(swap)))
+      } else {
+        reason
+      }
     }
   }
 }
@@ -105,14 +114,17 @@ fn with_ending(reason: Str, version: Version, report: Report) -> Text {
   ending = match report.sources.get(report.after.size) {
     none => "The message ends with no stop."
     some(stop) if not stop.is_new() => "Reading ends at the usual stop."
-    some(stop) => {
-      which = if version.exons.has(stop.position) { "another stop" } else { "a stop in the gap" }
-      "Reading ends at {which}, at {stop.position.with_commas()}."
-    }
+    some(stop) => "Reading ends at {describe_stop(version, stop.spot)}."
   }
 
   kept = report.kept_count()
   "{reason} Amino acids: {kept} kept, {report.after.size - kept} new. {ending}"
+}
+
+fn describe_stop(version: Version, spot: Spot) -> Text {
+  :usual(position) = spot else return "a stop in the inserted letters"
+  which = if version.exons.has(position) { "another stop" } else { "a stop in the gap" }
+  "{which}, at {position.with_commas()}"
 }
 
 fn explain_triplet(number: Int, was: Amino, now: Amino) -> Text {

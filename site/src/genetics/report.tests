@@ -5,12 +5,12 @@ import ./invent { moth }
 fn read_out(index: Int, to: Base) -> List<Text> {
   (dna, version) = sample(small_gene, :forward)
   gene = Gene { name: "TEST1", job: "", versions: [version] }
-  change = Swap { position: at(:forward, index), to }
-  report = Report(dna, version, change)
+  swap = Swap { position: at(:forward, index), to }
+  report = Report(dna, version, Change.swap(swap))
   (from, until) = report.new_part()
   [
-    describe_place(gene, version, change.position),
-    explain(dna, version, change),
+    describe_place(gene, version, swap.position),
+    explain(dna, version, swap),
     "{report.length()}, new {from}..{until}",
   ]
 }
@@ -87,11 +87,11 @@ test "a triplet is shown as kept just if it's still reached in step, and means t
     for position in by_gaps + [usual_firsts[0], usual_firsts[usual.size - 1]] {
       firsts = walk(version, position)
       for to in Base.all.filter(base => base != moth.dna.letter(:forward, position)) {
-        report = Report(moth.dna, version, Swap { position, to })
+        report = Report(moth.dna, version, Change.swap(Swap { position, to }))
         (from, until) = report.new_part()
         var kept = List<Int>()
         for i, amino in report.after {
-          expect report.sources[i].position == firsts[i]
+          expect report.sources[i].spot == :usual(firsts[i])
           number = numbers.get((firsts[i], amino))
           expect (position, to, i, from <= i < until) == (position, to, i, number is none)
           if number is some(found) { kept.push(found) }
@@ -128,10 +128,13 @@ test "every change to a splice signal or a stop says where reading ends, if the 
     signals = gaps.flat_map(gap => [gap.start, gap.start + 1, gap.end - 2, gap.end - 1])
     for position in signals + version.triplet_positions(before.size + 1) {
       for to in Base.all {
-        change = Swap { position, to }
-        said = explain(moth.dna, version, change)
-        expect (change, said.cut_text(". ").1 else "")
-          == (change, model_ending(version, position, before, change.protein(moth.dna, version)))
+        swap = Swap { position, to }
+        said = explain(moth.dna, version, swap)
+        expect (swap, said.cut_text(". ").1 else "")
+          == (
+            swap,
+            model_ending(version, position, before, Change.swap(swap).protein(moth.dna, version)),
+          )
       }
     }
   }

@@ -1,6 +1,7 @@
 // A card that says what the chosen letter is to one version, and what changing it does.
 import ../genetics/bases { Base }
 import ../genetics/chromosome { Gene }
+import ../genetics/change { Change }
 import ../genetics/code { amino_at }
 import ../genetics/invent { moth }
 import ../genetics/report { Report, describe_place, explain }
@@ -8,7 +9,7 @@ import ../genetics/version { Version, triplet_of }
 import ../state/choice
 
 pub view Outcome(gene: Gene, version: Version, position: Int) {
-  live report = Report(moth.dna, version, choice.change)
+  live report = Report(moth.dna, version, choice.change.map(swap => Change.swap(swap)))
 
   <article
     class="outcome {gene.strand().name} {@report.verdict.name}"

@@ -1,4 +1,5 @@
 // The whole protein of each version of the gene in view, as the change leaves it.
+import ../genetics/change { Change }
 import ../genetics/code { Amino, Chemistry }
 import ../genetics/invent { moth }
 import ../genetics/report { Report }
@@ -16,7 +17,8 @@ fn beads(version: Version, report: Report) -> List<Bead> {
   List.filled_by(max(report.before.size, report.after.size), i => {
     if report.after.get(i) is some(amino) {
       source = report.sources[i]
-      Bead { amino, fate: if source.is_new() { :new } else { :kept }, position: source.position }
+      :usual(position) = source.spot else panic("the page only swaps letters so far")
+      Bead { amino, fate: if source.is_new() { :new } else { :kept }, position }
     } else {
       Bead { amino: report.before[i], fate: :lost, position: version.triplet_positions(i + 1)[0] }
     }
@@ -43,7 +45,7 @@ pub view Proteins() {
 }
 
 view Protein(version: Version) {
-  live report = Report(moth.dna, version, choice.change)
+  live report = Report(moth.dna, version, choice.change.map(swap => Change.swap(swap)))
 
   <section class="protein {version.strand().name}">
     <h3>{version.name} " " <small class="muted">{@report.length()}</small></h3>

@@ -1,5 +1,5 @@
 import test_tabs { css, open_tab }
-import ../genetics/change { Swap }
+import ../genetics/change { Change, Swap }
 import ../genetics/helpers as genes { sample, small_gene }
 import ../helpers { click, location, text_of }
 
@@ -35,7 +35,7 @@ test "an amino acid that's read from a gap leads there, and the change is kept" 
 test "amino acids that follow extra ones still lead to their own triplets" {
   // ATG TGg tcc acG AAA T|AC, where the gene begins at 100.
   (dna, version) = sample(small_gene, :forward)
-  made = beads(version, Report(dna, version, Swap { position: 112, to: :c }))
+  made = beads(version, Report(dna, version, Change.swap(Swap { position: 112, to: :c })))
   expect made.map(bead => bead.fate) == [:kept, :kept, :new, :new, :kept, :kept]
   expect made.map(bead => bead.position) == [102, 105, 108, 111, 114, 117]
 }

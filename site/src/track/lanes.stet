@@ -1,5 +1,5 @@
 // Each version of a gene has a lane, where its exons are boxes on a line.
-import ../genetics/change { Swap }
+import ../genetics/change { Change, Swap }
 import ../genetics/invent { moth }
 import ../genetics/report { Report }
 import ../genetics/span { Span }
@@ -29,7 +29,7 @@ pub view Lanes() {
 
 view Lane(version: Version) {
   live change = change_within(version)
-  live report = @change.map(found => Report(moth.dna, version, found))
+  live report = @change.map(found => Report(moth.dna, version, Change.swap(found)))
 
   whole = across(camera.frame, version.exons.extent())
   room = Across { left: max(whole.left, 12.0), right: min(whole.right, camera.width) }

@@ -5,16 +5,16 @@ part of change
 pub proof fn is_harmless_elsewhere(swap: Swap, dna: Dna, version: Version) {
   require version.starts_on(dna) and not version.exons.has(swap.position)
   require version.role_of(swap.position) is not :splice_signal(_)
-  claim swap.protein(dna, version) == version.protein(dna)
+  claim Change.swap(swap).protein(dna, version) == version.protein(dna)
 
-  prove swap.join(dna, version.exons) == dna.join(version.exons)
+  prove Change.swap(swap).join(dna, Message.of(version.exons)) == dna.join(version.exons)
 }
 
 // After a change in an exon, each amino acid still comes from its triplet's three letters, even if
 // the changed one is on the far side of a gap from the others.
 pub proof fn changed_triplet_is_read_as_one(swap: Swap, dna: Dna, version: Version, number: Int) {
   require version.exons.has(swap.position) and 1 <= number <= version.coding_size / 3
-  claim if swap.protein(dna, version).get(number - 1) is some(amino) {
+  claim if Change.swap(swap).protein(dna, version).get(number - 1) is some(amino) {
     amino == swap.amino(dna, version, number)
   }
 }
@@ -23,13 +23,13 @@ pub proof fn changed_triplet_is_read_as_one(swap: Swap, dna: Dna, version: Versi
 pub proof fn is_harmless_outside_the_triplets(swap: Swap, dna: Dna, version: Version) {
   require version.works_on(dna)
   require version.is_before_start(swap.position) or version.is_after_stop(swap.position)
-  claim swap.protein(dna, version) == version.protein(dna)
+  claim Change.swap(swap).protein(dna, version) == version.protein(dna)
 
   joined = swap.splice(dna, version)
   start = joined.read_before(version.to_chromosome(1))
   stays_in_step(swap, dna, version, version.coding_size)
   prove every i in 0..version.coding_size / 3 {
-    swap.read_at(dna, joined, start + 3 * i) == version.amino(dna, i + 1)
+    Change.swap(swap).read_at(dna, Message.of(joined), start + 3 * i) == version.amino(dna, i + 1)
   } by {
     stays_in_step(swap, dna, version, 3 * i + 1)
     stays_in_step(swap, dna, version, 3 * i + 2)
@@ -71,11 +71,12 @@ proof fn stays_in_step(swap: Swap, dna: Dna, version: Version, coding: Int) {
 pub proof fn changes_one_triplet(swap: Swap, dna: Dna, version: Version, coding: Int) {
   require version.works_on(dna) and version.to_coding(swap.position) == coding
 
+  spec change = Change.swap(swap)
   spec number = triplet_of(coding)
   spec was = version.amino(dna, number)
   spec now = swap.amino(dna, version, number)
   spec before = version.protein(dna)
-  spec after = swap.protein(dna, version)
+  spec after = change.protein(dna, version)
   spec is_start_lost = number == 1 and now != was
   claim if now == was { after == before }
   claim after.is_empty() == is_start_lost
@@ -86,23 +87,24 @@ pub proof fn changes_one_triplet(swap: Swap, dna: Dna, version: Version, coding:
     after[i] == if i + 1 == number { now } else { before[i] }
   }
 
+  message = Message.of(version.exons)
   runs_from_start_to_stop(version, dna)
   prove swap.splice(dna, version) == version.exons
   prove every i in 0..version.coding_size / 3 {
-    swap.read_at(dna, version.exons, version.lead + 3 * i)
+    change.read_at(dna, message, version.lead + 3 * i)
       == if i + 1 == number { now } else { version.amino(dna, i + 1) }
   }
 
   // Only one triplet differs, so reading can end only there, at the usual stop or beyond it.
-  prove swap.read_at(dna, version.exons, version.lead) == if number == 1 { now } else { :met }
-  prove swap.read_at(dna, version.exons, version.lead + 3 * (number - 1)) == now
+  prove change.read_at(dna, message, version.lead) == if number == 1 { now } else { :met }
+  prove change.read_at(dna, message, version.lead + 3 * (number - 1)) == now
   prove if number <= before.size {
-    was != :stop and swap.read_at(dna, version.exons, version.lead + 3 * before.size) == :stop
+    was != :stop and change.read_at(dna, message, version.lead + 3 * before.size) == :stop
   }
 
   prove version.exons.read_before(version.to_chromosome(1)) == version.lead
   prove if 0 < after.size <= before.size {
-    swap.read_at(dna, version.exons, version.lead + 3 * after.size) == :stop
+    change.read_at(dna, message, version.lead + 3 * after.size) == :stop
   }
 
   prove if after.size < before.size {
@@ -111,7 +113,7 @@ pub proof fn changes_one_triplet(swap: Swap, dna: Dna, version: Version, coding:
 
   prove if after.size > before.size {
     after[before.size] != :stop
-      and swap.read_at(dna, version.exons, version.lead + 3 * before.size) != :stop
+      and change.read_at(dna, message, version.lead + 3 * before.size) != :stop
   }
 
   prove if after.size >= number { after[number - 1] == now and now != :stop }
@@ -120,7 +122,7 @@ pub proof fn changes_one_triplet(swap: Swap, dna: Dna, version: Version, coding:
 // The preview squares have the verdict that making the whole protein again would give.
 pub proof fn quick_verdict_agrees(swap: Swap, dna: Dna, version: Version) {
   require version.works_on(dna)
-  claim swap.quick_verdict(dna, version) == swap.verdict(dna, version)
+  claim swap.quick_verdict(dna, version) == Change.swap(swap).verdict(dna, version)
 
   runs_from_start_to_stop(version, dna)
   match version.role_of(swap.position) {
@@ -132,12 +134,12 @@ pub proof fn quick_verdict_agrees(swap: Swap, dna: Dna, version: Version) {
 }
 
 // Whether reading meets a stop that begins earlier in the changed message than the usual stop.
-spec fn Swap.stops_early(self, dna: Dna, version: Version) -> Bool {
-  joined = @splice(dna, version)
-  end = joined.read_before(version.to_chromosome(1)) + 3 * @protein(dna, version).size
-  end < joined.read_before(version.to_chromosome(version.coding_size - 2))
-    and end + 3 <= joined.size
-    and @read_at(dna, joined, end) == :stop
+spec fn Change.stops_early(self, dna: Dna, version: Version) -> Bool {
+  message = @message(dna, version)
+  end = message.place_of(version.to_chromosome(1)) + 3 * @protein(dna, version).size
+  end < message.place_of(version.to_chromosome(version.coding_size - 2))
+    and end + 3 <= message.size()
+    and @read_at(dna, message, end) == :stop
 }
 
 // A protein is cut short if there's none, or if it stops early without all of the usual one.
@@ -145,10 +147,11 @@ pub proof fn means_cut_short(swap: Swap, dna: Dna, version: Version) {
   require version.works_on(dna)
 
   spec before = version.protein(dna)
-  spec after = swap.protein(dna, version)
-  spec is_cut_short = swap.verdict(dna, version) == :cut_short
+  spec after = Change.swap(swap).protein(dna, version)
+  spec is_cut_short = Change.swap(swap).verdict(dna, version) == :cut_short
   claim is_cut_short
-    == (after.is_empty() or (swap.stops_early(dna, version) and not after.starts_with(before)))
+    == (after.is_empty()
+      or (Change.swap(swap).stops_early(dna, version) and not after.starts_with(before)))
   claim if after.size < before.size { is_cut_short }
 
   // A gap that stays in can only move the usual stop further from the start.
@@ -162,9 +165,9 @@ pub proof fn means_cut_short(swap: Swap, dna: Dna, version: Version) {
 
 // A student is always told if an early stop costs a protein any one of its usual amino acids.
 pub proof fn loss_is_cut_short(swap: Swap, dna: Dna, version: Version, lost: Int) {
-  require version.works_on(dna) and swap.stops_early(dna, version)
+  require version.works_on(dna) and Change.swap(swap).stops_early(dna, version)
   require 0 <= lost < version.protein(dna).size
-  require swap.protein(dna, version).get(lost) != version.protein(dna)[lost]
+  require Change.swap(swap).protein(dna, version).get(lost) != version.protein(dna)[lost]
   claim swap.quick_verdict(dna, version) == :cut_short
 
   // The card's verdict follows the rule, and the preview square has the same one.
