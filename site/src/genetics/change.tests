@@ -1,4 +1,4 @@
-import ./helpers { at, deletion, insertion, sample, small_gene, written }
+import ./helpers { at, deletion, insertion, model_protein, sample, small_gene, written }
 import ./invent { moth }
 import ./report { explain }
 
@@ -214,22 +214,6 @@ fn model_verdict(before: Str, after: Reading) -> Verdict {
   if after.stops_early or after.protein == "" { :cut_short } else { :altered }
 }
 
-fn model_protein(message: Str) -> Text {
-  var protein = ""
-  for first in 0..message.size - 2 by 3 {
-    var row = 0
-    for letter in message.bytes[first..first + 3] {
-      row = 4 * row + ("TCAG".find(letter) else panic("not a base"))
-    }
-
-    amino = "FFLLSSSSYY**CC*WLLLLPPPPHHQQRRRRIIIMTTTTNNKKSSRRVVVVAAAADDEEGGGG"[row]
-    if amino == '*' { break }
-    protein.push(amino)
-  }
-
-  protein
-}
-
 fn pieces_of(dna: Dna, version: Version) -> List<Text> {
   edges = version.exons.spans.flat_map(exon => [exon.start, exon.end])
   is_forward = version.strand() == :forward
@@ -275,7 +259,7 @@ fn check_with_model(dna: Dna, version: Version, is_chosen: fn(Int) -> Bool) {
 
         verdict = swap.quick_verdict(dna, version)
         expect (position, to, verdict) == (position, to, model_verdict(before, after))
-        expect fits(explain(dna, version, swap).cut(':').0, verdict)
+        expect fits(explain(dna, version, :swap(swap)).cut(':').0, verdict)
       }
     }
   }

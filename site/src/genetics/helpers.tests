@@ -1,4 +1,5 @@
 import ./bases { Base, Strand }
+import ./chromosome { Chromosome, Gene }
 import ./code { Amino }
 import ./dna { Dna }
 import ./exons { Exons }
@@ -44,6 +45,12 @@ pub fn sample(text: Str, strand: Strand) -> (Dna, Version) {
   (dna, version)
 }
 
+pub fn chromosome_of(text: Str, strand: Strand) -> Chromosome {
+  (dna, version) = sample(text, strand)
+  gene = Gene { name: "TEST1", job: "", versions: [version] }
+  Chromosome { dna, genes: [gene], centromere: Span.at(1) }
+}
+
 // These two go along the strand, from the letter at `index` in the text that `lay_out` was given.
 pub fn deletion(strand: Strand, index: Int, count: Int) -> Indel {
   Indel.deleting(Span.between(at(strand, index), at(strand, index + count - 1)))
@@ -51,4 +58,21 @@ pub fn deletion(strand: Strand, index: Int, count: Int) -> Indel {
 
 pub fn insertion(strand: Strand, index: Int, text: Str) -> Indel {
   Indel.inserting(max(at(strand, index), at(strand, index + 1)), strand.read_all(letters(text)))
+}
+
+// The plain models read their triplets with this, and not with the page's genetic code.
+pub fn model_protein(message: Str) -> Text {
+  var protein = ""
+  for first in 0..message.size - 2 by 3 {
+    var row = 0
+    for letter in message.bytes[first..first + 3] {
+      row = 4 * row + ("TCAG".find(letter) else panic("not a base"))
+    }
+
+    amino = "FFLLSSSSYY**CC*WLLLLPPPPHHQQRRRRIIIMTTTTNNKKSSRRVVVVAAAADDEEGGGG"[row]
+    if amino == '*' { break }
+    protein.push(amino)
+  }
+
+  protein
 }

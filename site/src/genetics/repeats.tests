@@ -1,13 +1,6 @@
 import ./bases { Strand, spell }
-import ./helpers { deletion, insertion, sample }
+import ./helpers { chromosome_of, deletion, insertion }
 import ./invent { moth }
-import ./span { Span }
-
-fn chromosome_of(text: Str, strand: Strand) -> Chromosome {
-  (dna, version) = sample(text, strand)
-  gene = Gene { name: "TEST1", job: "", versions: [version] }
-  Chromosome { dna, genes: [gene], centromere: Span.at(1) }
-}
 
 test "a deletion moves to the end of its repeat, but stops short of breaking anything" {
   strand = each(Strand.forward, Strand.reverse)

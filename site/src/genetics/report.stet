@@ -3,6 +3,8 @@ import ./change { Change, Swap, Verdict, compare }
 import ./chromosome { Gene }
 import ./code { Amino }
 import ./dna { Dna }
+import ./exons { Exons }
+import ./indel { Indel }
 import ./message { Message, Spot }
 import ./version { Version, triplet_of }
 
@@ -84,14 +86,26 @@ pub fn describe_place(gene: Gene, version: Version, position: Int) -> Text {
 }
 
 // Why the protein comes out as it does. It begins with the textbook's word for that.
-pub fn explain(dna: Dna, version: Version, swap: Swap) -> Text {
+pub fn explain(dna: Dna, version: Version, change: Change) -> Text {
+  match change {
+    :swap(swap) => explain_swap(dna, version, swap)
+    :indel(indel) => explain_indel(version, indel, Report(dna, version, copy change))
+  }
+}
+
+const start_lost = "Start lost: without ATG, the protein isn't begun."
+
+fn splice_site_lost(size: Int) -> Text {
+  "Splice site lost: the gap's {size.with_commas()} letters stay in the message."
+}
+
+fn explain_swap(dna: Dna, version: Version, swap: Swap) -> Text {
   match version.role_of(swap.position) {
     :outside => "Outside: this version doesn't reach the letter."
     :in_gap => "Intronic: the letter is cut out with the rest of its gap."
     :before_start | :after_stop => "Untranslated: the letter is in the message, but isn't read."
     :splice_signal(gap) => {
-      size = version.exons.gaps()[gap].size()
-      reason = "Splice site lost: the gap's {size.with_commas()} letters stay in the message."
+      reason = splice_site_lost(version.exons.gaps()[gap].size())
       with_ending(reason, version, Report(dna, version, Change.swap(swap)))
     }
     :coding(coding) => {
@@ -104,6 +118,51 @@ pub fn explain(dna: Dna, version: Version, swap: Swap) -> Text {
         reason
       }
     }
+  }
+}
+
+fn explain_indel(version: Version, indel: Indel, report: Report) -> Text {
+  if indel.splice(version.exons) != version.exons {
+    return with_ending(splice_site_lost(count_left_in(version.exons, indel)), version, report)
+  }
+
+  if report.after.is_empty() { return start_lost }
+  if report.verdict == :unchanged { return explain_harmless(version, indel) }
+  deed = "{if indel.is_insertion() { "inserting" } else { "deleting" }} "
+    + indel.size().with_noun("letter", "letters")
+  reason: Text = if indel.breaks_stop(version) {
+    "Stop lost: {deed} breaks the usual stop."
+  } else if indel.size() % 3 != 0 {
+    "Frameshift: {deed} puts the triplets that follow out of step."
+  } else {
+    "In frame: {deed} keeps the triplets that follow in step."
+  }
+
+  with_ending(reason, version, report)
+}
+
+// The number of letters in the gaps that stay in, as they're changed.
+fn count_left_in(exons: Exons, indel: Indel) -> Int {
+  var count = indel.letters.size
+  for index, gap in exons.gaps() {
+    if indel.breaks_signal(exons, index) {
+      count += gap.size() - (min(gap.end, indel.end) - max(gap.start, indel.start))
+    }
+  }
+
+  count
+}
+
+fn explain_harmless(version: Version, indel: Indel) -> Text {
+  exons = version.exons
+  if not indel.touches(exons.extent()) {
+    "Outside: this version doesn't reach the change."
+  } else if not indel.joins(exons) and not exons.spans.any(exon => indel.touches(exon)) {
+    "Intronic: the change is cut out with the rest of its gap."
+  } else if not indel.touches(version.coding_extent()) {
+    "Untranslated: the change is in a part of the message that isn't read."
+  } else {
+    "Silent: the changed message still spells the same protein."
   }
 }
 
@@ -131,7 +190,7 @@ fn explain_triplet(number: Int, was: Amino, now: Amino) -> Text {
   match (was, now) {
     (:stop, :stop) => "Silent: the triplet still means stop."
     _ if was == now => "Silent: the triplet still means {was.title.lower_ascii()}."
-    _ if number == 1 => "Start lost: without ATG, the protein isn't begun."
+    _ if number == 1 => start_lost
     (_, :stop) => "Nonsense: reading stops early, at triplet {number}."
     (:stop, _) => "Stop lost: reading runs on past the usual end."
     else => "Missense: {was.title.lower_ascii()} {number} becomes {now.title.lower_ascii()}."

@@ -10,7 +10,7 @@ fn read_out(index: Int, to: Base) -> List<Text> {
   (from, until) = report.new_part()
   [
     describe_place(gene, version, swap.position),
-    explain(dna, version, swap),
+    explain(dna, version, :swap(swap)),
     "{report.length()}, new {from}..{until}",
   ]
 }
@@ -129,7 +129,7 @@ test "every change to a splice signal or a stop says where reading ends, if the 
     for position in signals + version.triplet_positions(before.size + 1) {
       for to in Base.all {
         swap = Swap { position, to }
-        said = explain(moth.dna, version, swap)
+        said = explain(moth.dna, version, :swap(swap))
         expect (swap, said.cut_text(". ").1 else "")
           == (
             swap,

@@ -23,7 +23,9 @@ pub view Outcome(gene: Gene, version: Version, position: Int) {
     if version.to_coding(position) is some(coding) {
       <Triplets version={version} number={triplet_of(coding)} chosen={position}/>
     }
-    if choice.change is some(change) { <p class="reason">{explain(moth.dna, version, change)}</p> }
+    if choice.change is some(change) {
+      <p class="reason">{explain(moth.dna, version, :swap(change))}</p>
+    }
     <footer>
       <ProteinBar report={@report}/><span class="length muted">{@report.length()}</span>
     </footer>
