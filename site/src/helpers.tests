@@ -35,3 +35,13 @@ pub fn tap_track(tab: BrowserTab, x: F64, y: F64 = 150.0) {
   tab.pointer_up()
   wait(1.5s)
 }
+
+pub fn delete_letters(tab: BrowserTab, count: Str) {
+  tab.type("Or delete this many, starting here", count)
+  click(tab, "Delete")
+}
+
+pub fn insert_letters(tab: BrowserTab, letters: Str) {
+  tab.type("Or insert these letters after it", letters)
+  click(tab, "Insert")
+}

@@ -1,7 +1,7 @@
 // An insertion or a deletion, which geneticists call an indel, and what it breaks.
 import ./bases { Base }
 import ./exons { Exons }
-import ./span { Edge, Span }
+import ./span { Edge, Position, Span, chromosome_length }
 import ./version { Version }
 
 // It takes out the letters from `start` up to `end`, or else puts `letters` in at `start`. Those
@@ -23,6 +23,9 @@ pub fn Indel.is_insertion(self) -> Bool { @start == @end }
 
 // The number of letters that it deletes or inserts.
 pub fn Indel.size(self) -> Int { @end - @start + @letters.size }
+
+// Letters inserted at the chromosome's right end have none to their right.
+pub fn Indel.nearest_letter(self) -> Position { min(@start, chromosome_length) }
 
 pub fn Indel.deletes(self, position: Int) -> Bool { @start <= position < @end }
 

@@ -6,7 +6,7 @@ import ./dna { Dna }
 import ./exons { Exons }
 import ./indel { Indel }
 import ./message { Message, Spot }
-import ./version { Version, triplet_of }
+import ./version { Role, Version, triplet_of }
 
 // Where a triplet that's read begins. It has a number if one of the usual protein's triplets begins
 // there too, and means the same.
@@ -15,7 +15,13 @@ pub data Source { spot: Spot, usual_number: Int? = none }
 pub fn Source.is_new(self) -> Bool { @usual_number is none }
 
 // There's a source for each amino acid of `after`, and then one for its stop if it has one.
-pub data Report { before: List<Amino>, after: List<Amino>, verdict: Verdict, sources: List<Source> }
+pub data Report {
+  before: List<Amino>,
+  after: List<Amino>,
+  verdict: Verdict,
+  sources: List<Source>,
+  message: Message,
+}
 
 pub fn Report.new(dna: Dna, version: Version, change: Change?) -> Report {
   claim result.before == version.protein(dna)
@@ -27,7 +33,7 @@ pub fn Report.new(dna: Dna, version: Version, change: Change?) -> Report {
   after = change?.protein(dna, version) else before
   message = change?.message(dna, version) else Message.of(version.exons)
   sources = find_sources(version, message, before, after)
-  Report { verdict: compare(version, message, before, after), before, after, sources }
+  Report { verdict: compare(version, message, before, after), before, after, sources, message }
 }
 
 // This goes by where each triplet is read, since the two proteins may be spelled alike by chance.
@@ -82,6 +88,27 @@ pub fn describe_place(gene: Gene, version: Version, position: Int) -> Text {
     (:splice_signal(_), _) => "A splice signal, which marks the edge of a gap"
     (:in_gap, _) => "A gap between exons"
     else => "Outside this version"
+  }
+}
+
+// The letter that best tells where a deletion or an insertion is in a version. That's the deleted
+// letter that matters most, or the neighbor whose part of the version the inserted letters join.
+pub fn telling_letter(version: Version, indel: Indel) -> Int {
+  var letters = List.filled_by(indel.end - indel.start, i => indel.start + i)
+  if indel.is_insertion() { letters = [indel.start - 1, indel.start] }
+  if indel.joins(version.exons) { letters.retain(position => version.exons.has(position)) }
+  if version.strand() == :reverse { letters.reverse() }
+  sign = if indel.is_insertion() { 1 } else { -1 }
+  letters.min_by(position => sign * weight(version.role_of(position))) else panic("it has a letter")
+}
+
+fn weight(role: Role) -> Int {
+  match role {
+    :outside => 0
+    :in_gap => 1
+    :before_start | :after_stop => 2
+    :coding(_) => 3
+    :splice_signal(_) => 4
   }
 }
 

@@ -1,6 +1,12 @@
 .editor { display: grid; grid-template-columns: 16rem 1fr; gap: 14px 20px; }
-.outcomes { display: grid; grid-template-columns: repeat(auto-fit, minmax(16rem, 1fr)); gap: 12px; }
-.picker { display: grid; align-content: start; gap: 10px; }
+.picker { display: grid; grid-template-columns: minmax(0, 1fr); align-content: start; gap: 10px; }
+
+.outcomes {
+  display: grid;
+  grid-template-columns: repeat(auto-fit, minmax(16rem, 1fr));
+  align-content: start;
+  gap: 12px;
+}
 
 header { display: flex; align-items: center; justify-content: space-between; }
 h2 { margin: 0; font: 600 1.05rem var(--font-sans); }

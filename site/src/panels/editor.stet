@@ -4,15 +4,16 @@ import ../genetics/bases { Base, partner }
 import ../genetics/invent { moth }
 import ../state/camera
 import ../state/choice { Letter }
+import ./indel_form { IndelForm }
 import ./outcome { Outcome }
 
 pub view Editor(letter: Letter) {
   <div class="editor">
     <Picker letter={letter}/>
     <div class="outcomes" aria-live="polite">
-      if moth.gene_at(letter.position) is some(gene) {
+      if choice.gene is some(gene) {
         for version in gene.versions key version.name {
-          <Outcome gene={gene} version={version} position={letter.position}/>
+          <Outcome gene={gene} version={version} chosen={letter.position}/>
         }
       } else {
         <p class="empty">
@@ -25,6 +26,7 @@ pub view Editor(letter: Letter) {
 
 view Picker(letter: Letter) {
   original = moth.dna.letter(letter.strand, letter.position)
+  now = choice.base_at(letter.strand, letter.position)
 
   <section class="picker">
     <header>
@@ -54,7 +56,7 @@ view Picker(letter: Letter) {
           aria-label={
             if base == original { "Keep {base.letter}" } else { "Change to {base.letter}" }
           }
-          aria-pressed={base == letter.base}
+          aria-pressed={letter.request == :swap(base)}
           on.click={choice.change_to(base)}
         >
           {base.letter}
@@ -66,13 +68,14 @@ view Picker(letter: Letter) {
       <p class="reading muted">
         if gene.strand() == letter.strand {
           "{gene.name} is read along this strand, {gene.strand().way}."
-        } else if letter.base == original {
+        } else if now == original {
           "{gene.name} is read along the other strand, which has {partner(original).letter}."
         } else {
           "{gene.name} is read along the other strand, where "
-          "{partner(original).letter} becomes {partner(letter.base).letter}."
+          "{partner(original).letter} becomes {partner(now).letter}."
         }
       </p>
     }
+    <IndelForm letter={letter}/>
   </section>
 }

@@ -1,15 +1,16 @@
 // A card that says what the chosen letter is to one version, and what changing it does.
 import ../genetics/bases { Base }
 import ../genetics/chromosome { Gene }
-import ../genetics/change { Change }
 import ../genetics/code { amino_at }
 import ../genetics/invent { moth }
-import ../genetics/report { Report, describe_place, explain }
+import ../genetics/report { Report, describe_place, explain, telling_letter }
 import ../genetics/version { Version, triplet_of }
 import ../state/choice
 
-pub view Outcome(gene: Gene, version: Version, position: Int) {
-  live report = Report(moth.dna, version, choice.change.map(swap => Change.swap(swap)))
+pub view Outcome(gene: Gene, version: Version, chosen: Int) {
+  live report = Report(moth.dna, version, choice.change)
+
+  position = choice.indel.map(indel => telling_letter(version, indel)) else chosen
 
   <article
     class="outcome {gene.strand().name} {@report.verdict.name}"
@@ -20,11 +21,11 @@ pub view Outcome(gene: Gene, version: Version, position: Int) {
       if choice.change is not none { <strong class="verdict">{@report.verdict.label}</strong> }
     </header>
     <p class="place muted">{describe_place(gene, version, position)}</p>
-    if version.to_coding(position) is some(coding) {
+    if choice.indel is none and version.to_coding(position) is some(coding) {
       <Triplets version={version} number={triplet_of(coding)} chosen={position}/>
     }
     if choice.change is some(change) {
-      <p class="reason">{explain(moth.dna, version, :swap(change))}</p>
+      <p class="reason">{explain(moth.dna, version, change)}</p>
     }
     <footer>
       <ProteinBar report={@report}/><span class="length muted">{@report.length()}</span>

@@ -1,33 +1,40 @@
 // The whole protein of each version of the gene in view, as the change leaves it.
-import ../genetics/change { Change }
 import ../genetics/code { Amino, Chemistry }
 import ../genetics/invent { moth }
+import ../genetics/message { Spot }
 import ../genetics/report { Report }
-import ../genetics/span { Position }
 import ../genetics/version { Version }
 import ../state/camera
 import ../state/choice
 
 type Fate = kept | new | lost
 
-// `position` is the first letter of its triplet.
-data Bead { amino: Amino, fate: Fate, position: Position }
+// `spot` is the first letter of its triplet.
+data Bead { amino: Amino, fate: Fate, spot: Spot }
 
 fn beads(version: Version, report: Report) -> List<Bead> {
   List.filled_by(max(report.before.size, report.after.size), i => {
     if report.after.get(i) is some(amino) {
       source = report.sources[i]
-      :usual(position) = source.spot else panic("the page only swaps letters so far")
-      Bead { amino, fate: if source.is_new() { :new } else { :kept }, position }
+      Bead { amino, fate: if source.is_new() { :new } else { :kept }, spot: source.spot }
     } else {
-      Bead { amino: report.before[i], fate: :lost, position: version.triplet_positions(i + 1)[0] }
+      Bead {
+        amino: report.before[i],
+        fate: :lost,
+        spot: :usual(version.triplet_positions(i + 1)[0]),
+      }
     }
   })
 }
 
-// Choosing a new amino acid's letter would put back the change that makes it.
+// Choosing an amino acid's letter would undo the change, if there is one.
 fn show_source(bead: Bead) {
-  if bead.fate == :new { camera.show_letter(bead.position) } else { choice.visit(bead.position) }
+  position = match bead.spot {
+    :usual(first) => first
+    :inserted(_) => choice.indel?.nearest_letter() else panic("only an insertion adds letters")
+  }
+
+  if choice.change is none { choice.visit(position) } else { camera.show_letter(position) }
 }
 
 pub view Proteins() {
@@ -45,7 +52,7 @@ pub view Proteins() {
 }
 
 view Protein(version: Version) {
-  live report = Report(moth.dna, version, choice.change.map(swap => Change.swap(swap)))
+  live report = Report(moth.dna, version, choice.change)
 
   <section class="protein {version.strand().name}">
     <h3>{version.name} " " <small class="muted">{@report.length()}</small></h3>

@@ -37,5 +37,6 @@ test "amino acids that follow extra ones still lead to their own triplets" {
   (dna, version) = sample(small_gene, :forward)
   made = beads(version, Report(dna, version, Change.swap(Swap { position: 112, to: :c })))
   expect made.map(bead => bead.fate) == [:kept, :kept, :new, :new, :kept, :kept]
-  expect made.map(bead => bead.position) == [102, 105, 108, 111, 114, 117]
+  expect made.map(bead => bead.spot)
+    == [102, 105, 108, 111, 114, 117].map(first => Spot.usual(first))
 }

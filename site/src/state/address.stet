@@ -1,6 +1,7 @@
 // The page's address says what it shows, so that a reload or a shared link comes back to it.
 import router
-import ../genetics/bases { Base, Strand }
+import ../genetics/bases { Base, Strand, spell }
+import ../genetics/request { read_deletion, read_insertion }
 import ../genetics/span { Span, read_position }
 import ../layout/frame { Stretch }
 import ./camera
@@ -11,8 +12,16 @@ live link = link_to(camera.visible, camera.is_shrunk, choice.letter)
 fn link_to(shown: Span, is_shrunk: Bool, letter: Letter?) -> Href {
   range = "{shown.start}-{shown.last()}"
   gaps = if is_shrunk { "shrunk" } else { "open" }
-  Letter { position, strand, base } = letter else return "?view={range}&gaps={gaps}"
-  "?view={range}&gaps={gaps}&letter={position}&strand={strand.name}&to={base.name}"
+  Letter { position, request, asked_on, .. } = letter else return "?view={range}&gaps={gaps}"
+  strand = asked_on.name
+  match request {
+    :swap(base) => "?view={range}&gaps={gaps}&letter={position}&strand={strand}&to={base.name}"
+    :delete(count) => "?view={range}&gaps={gaps}&letter={position}&strand={strand}&del={count}"
+    :insert(bases) => {
+      letters = spell(bases).lower_ascii()
+      "?view={range}&gaps={gaps}&letter={position}&strand={strand}&ins={letters}"
+    }
+  }
 }
 
 // Any part that makes no sense is left out.
@@ -22,10 +31,19 @@ fn restore() {
   camera.shrink_gaps(router.query("gaps") == "shrunk")
   position = read_position(router.query("letter") else "") else return
   choice.choose(position, strand: Strand.from_name(router.query("strand") else ""))
-  if Base.from_name(router.query("to") else "") is some(base) { choice.change_to(base) }
+  restore_change() catch _ {}  // A change that's refused leaves the letter chosen.
   if shown is none {
     camera.show_letter(position)
     camera.settle()
+  }
+}
+
+fn restore_change() {
+  match (router.query("to"), router.query("del"), router.query("ins")) {
+    (some(name), none, none) => choice.change_to(Base.from_name(name) else return)
+    (none, some(count), none) => choice.ask_for(read_deletion(count))
+    (none, none, some(letters)) => choice.ask_for(read_insertion(letters))
+    else => {}
   }
 }
 

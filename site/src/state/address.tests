@@ -60,3 +60,20 @@ test "a link with a letter and no valid view opens just where a search for the l
   wait(2s)
   expect linked.address() == searched.address()
 }
+
+test "an address with a refused change, or with several, chooses the letter and changes nothing" {
+  rest = each(
+    "del=31",
+    "del=0",
+    "ins=gau",
+    "ins=",
+    "del=1&to=a",
+    "del=1&ins=a",
+    "ins=a&to=a",
+    "to=a&del=x",
+    "del=1&ins=",
+  )
+  tab = open_tab("/?letter=1845043&{rest}")
+  expect text_of(tab, ".picker h2") == "Letter 1,845,043"
+  expect tab.count(css(".outcome")) == 3 and tab.count(css(".verdict")) == 0
+}

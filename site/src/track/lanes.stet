@@ -1,5 +1,5 @@
 // Each version of a gene has a lane, where its exons are boxes on a line.
-import ../genetics/change { Change, Swap }
+import ../genetics/change { Change }
 import ../genetics/invent { moth }
 import ../genetics/report { Report }
 import ../genetics/span { Span }
@@ -28,8 +28,8 @@ pub view Lanes() {
 }
 
 view Lane(version: Version) {
-  live change = change_within(version)
-  live report = @change.map(found => Report(moth.dna, version, Change.swap(found)))
+  live change = change_to_gene(version)
+  live report = @change.map(found => Report(moth.dna, version, copy found))
 
   whole = across(camera.frame, version.exons.extent())
   room = Across { left: max(whole.left, 12.0), right: min(whole.right, camera.width) }
@@ -40,7 +40,7 @@ view Lane(version: Version) {
   </text>
   for index, gap in version.exons.gaps() key index {
     if not gap.overlaps(camera.visible) { continue }
-    if @change is some(change) and version.role_of(change.position) == :splice_signal(index) {
+    if @report is some(report) and report.message.joined.has(gap.start) {
       <Bar class="retained" place={across(camera.frame, gap)} top={line_y - 5.0} tall={10.0}/>
     }
     <Gap gap={gap} step={F64(version.strand().step)}/>
@@ -53,9 +53,9 @@ view Lane(version: Version) {
   }
 }
 
-fn change_within(version: Version) -> Swap? {
-  change = try choice.change
-  if version.exons.extent().has(change.position) { change } else { none }
+fn change_to_gene(version: Version) -> Change? {
+  gene = try choice.gene
+  if gene.extent().overlaps(version.exons.extent()) { choice.change } else { none }
 }
 
 // A gap shows its true length, and arrowheads that point the way of reading.
@@ -90,7 +90,11 @@ view Exon(exon: Span, coding: Span) {
 
 view Triplet(version: Version, tile: Tile, is_kept: Bool) {
   live usual = version.amino(moth.dna, tile.number)
-  live amino = choice.change?.amino(moth.dna, version, tile.number) else @usual
+  live amino = if choice.change is some(:swap(swap)) {
+    swap.amino(moth.dna, version, tile.number)
+  } else {
+    @usual
+  }
 
   place = across(camera.frame, tile.span)
 
