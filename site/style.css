@@ -11,6 +11,7 @@
   --sheet: light-dark(#fffefb, #1a1e27);
   --rule: light-dark(#ddd7ca, #333a48);
   --lantern: light-dark(#f2b01e, #ffd166);
+  --new: light-dark(#1d5fd0, #7db4ff);
   --altered: light-dark(#a85f00, #f5b544);
   --cut-short: light-dark(#c0262d, #ff8078);
 }

@@ -42,10 +42,12 @@
 
 .lane {
   .name { fill: var(--tone); font-weight: 600; text-anchor: start; }
+  .name tspan { fill: var(--verdict); font-weight: 700; }
   .exon { fill: color-mix(in srgb, var(--tone) 50%, var(--sheet)); }
   .retained { fill: var(--lantern); opacity: 0.6; }
   .coding { fill: var(--tone); }
   .coding.tiled { fill: var(--sheet); }
+  .new-run { fill: var(--new); }
 }
 
 .gap {
@@ -61,10 +63,11 @@
   &.parted rect { fill: color-mix(in srgb, var(--lantern) 42%, var(--sheet)); }
   &.first rect { fill: var(--tone); }
   &.last rect { fill: var(--foreground); }
-  &.swapped rect { fill: var(--altered); }
-  &.swapped.last rect { fill: var(--cut-short); }
+  &.new rect { fill: var(--new); }
+  &.new.last rect { fill: var(--cut-short); }
+  &.new.parted rect { stroke: var(--lantern); stroke-width: 2; }
   &.unread { opacity: 0.3; }
-  &:is(.first, .last, .swapped) text { fill: var(--sheet); font-weight: 600; }
+  &:is(.first, .last, .new) text { fill: var(--sheet); font-weight: 600; }
 }
 
 .caption { fill: var(--muted-foreground); text-anchor: start; }

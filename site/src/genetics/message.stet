@@ -13,6 +13,7 @@ pub type Message {
   pub readonly at: Int = 0,  // The offset at which letters are deleted or inserted.
   pub readonly deleted: Int = 0,
   pub readonly inserted: List<Base> = [],  // These are as the version reads them.
+  edge: Int = 0,                           // Where they go in on the chromosome.
 }
   claim 0 <= @at <= @at + @deleted <= @joined.size
 
@@ -25,6 +26,7 @@ pub fn Message.after(indel: Indel, usual: Exons) -> Message {
     at: if joined.strand == :forward { left } else { joined.size - right },
     deleted: right - left,
     inserted: if indel.joins(joined) { joined.strand.read_all(indel.letters) } else { [] },
+    edge: indel.start,
     joined,
   }
 }
@@ -47,4 +49,12 @@ pub fn Message.place_of(self, position: Int) -> Int {
 
 pub fn Message.has(self, position: Int) -> Bool {
   @joined.offset_of(position) is some(offset) and not (@at <= offset < @at + @deleted)
+}
+
+// Whether a gap is cut out between the letters at two offsets.
+pub fn Message.is_cut_between(self, a: Int, b: Int) -> Bool { @piece_at(a) != @piece_at(b) }
+
+fn Message.piece_at(self, offset: Int) -> Int {
+  position = if @spot(offset) is :usual(found) { found } else { @edge }
+  @joined.spans.count(piece => piece.start <= position)
 }

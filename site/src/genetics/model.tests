@@ -209,10 +209,30 @@ fn check(chromosome: Chromosome, gene: Gene, model: Model, asked: Edit) {
     expect (made, card) == (made, model_card(model, model.plans[i], made, joined))
     if joined.gap_size is some(size) { expect said.contains(" {size.with_commas()} letters stay") }
 
-    // The pictures rely on the new amino acids being all in one run.
-    (from, until) = report.new_part()
-    expect report.sources[from..until].all(source => source.is_new())
+    check_picture(model, model.plans[i], made, joined, report)
   }
+}
+
+// The lanes put each triplet over its own letters, and a card's bar has the new ones in one run.
+fn check_picture(model: Model, plan: Plan, made: Edit, joined: Joined, report: Report) {
+  start = joined.indexes.find(plan.coding[0]) else joined.text.size
+  count = if report.after.is_empty() {
+    0
+  } else {
+    min(report.after.size + 1, (joined.text.size - start) / 3)
+  }
+
+  for offset, index in joined.indexes {
+    number: Int? = if start <= offset < start + 3 * count { (offset - start) / 3 + 1 } else { none }
+    expect report.triplet_on(model.position(index else continue)) == number
+  }
+
+  for index in made.at..made.at + made.cut {
+    expect report.triplet_on(model.position(index)) is none
+  }
+
+  (from, until) = report.new_part()
+  expect report.sources[from..until].all(source => source.is_new())
 }
 
 // Tries deletions and insertions that begin at each index from `from` up to `to`.

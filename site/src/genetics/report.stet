@@ -6,6 +6,7 @@ import ./dna { Dna }
 import ./exons { Exons }
 import ./indel { Indel }
 import ./message { Message, Spot }
+import ./span { Position }
 import ./version { Role, Version, triplet_of }
 
 // Where a triplet that's read begins. It has a number if one of the usual protein's triplets begins
@@ -21,6 +22,7 @@ pub data Report {
   verdict: Verdict,
   sources: List<Source>,
   message: Message,
+  lead: Int,  // The number of letters in the message before the start.
 }
 
 pub fn Report.new(dna: Dna, version: Version, change: Change?) -> Report {
@@ -32,19 +34,27 @@ pub fn Report.new(dna: Dna, version: Version, change: Change?) -> Report {
   before = version.protein(dna)
   after = change?.protein(dna, version) else before
   message = change?.message(dna, version) else Message.of(version.exons)
-  sources = find_sources(version, message, before, after)
-  Report { verdict: compare(version, message, before, after), before, after, sources, message }
+  lead = message.place_of(version.to_chromosome(1))
+  sources = find_sources(version, message, lead, before, after)
+  Report {
+    verdict: compare(version, message, before, after),
+    before,
+    after,
+    sources,
+    message,
+    lead,
+  }
 }
 
 // This goes by where each triplet is read, since the two proteins may be spelled alike by chance.
 fn find_sources(
   version: Version,
   message: Message,
+  lead: Int,
   before: [Amino],
   after: [Amino],
 ) -> List<Source> {
   if after.is_empty() { return [] }
-  lead = message.place_of(version.to_chromosome(1))
   count = min(after.size + 1, (message.size() - lead) / 3)
   List.filled_by(count, i => {
     spot = message.spot(lead + 3 * i)
@@ -70,6 +80,32 @@ pub fn Report.kept_count(self) -> Int {
 // Whether a triplet of the usual protein, or its stop, still plays its part.
 pub fn Report.keeps(self, number: Int) -> Bool {
   @sources.any(source => source.usual_number == number)
+}
+
+// The number of the triplet in which the letter at an offset of the message is now read, if it is.
+pub fn Report.triplet_at(self, offset: Int) -> Int? {
+  if @lead <= offset < @lead + 3 * @sources.size { triplet_of(offset - @lead + 1) } else { none }
+}
+
+// The same for a letter of the chromosome.
+pub fn Report.triplet_on(self, position: Int) -> Int? {
+  if @message.has(position) { @triplet_at(@message.place_of(position)) } else { none }
+}
+
+pub fn Report.is_split(self, number: Int) -> Bool {
+  @message.is_cut_between(@lead + 3 * number - 3, @lead + 3 * number - 1)
+}
+
+// The letters of the chromosome that are read in new triplets, from left to right.
+pub fn Report.new_letters(self) -> List<Position> {
+  var found = List<Position>()
+  for i in 0..3 * @sources.size {
+    if @sources[i / 3].is_new() and @message.spot(@lead + i) is :usual(position) {
+      found.push(position)
+    }
+  }
+
+  found.sorted()
 }
 
 pub fn Report.length(self) -> Text {

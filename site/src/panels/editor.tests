@@ -30,9 +30,10 @@ test "the track shows a change on both strands, until it's put back" {
   tab.click("Change to G")
   expect tab.texts(css(".reverse .letter"))[31] == "G"
     and tab.texts(css(".forward .letter"))[31] == "C"
-  expect text_of(tab, ".swapped") == "Stop | Trp"
+  expect text_of(tab, ".triplet.new") == "Stop | Trp"
   tab.click("Keep T")
-  expect tab.texts(css(".reverse .letter"))[31] == "T" and text_of(tab, ".verdict, .swapped") == ""
+  expect tab.texts(css(".reverse .letter"))[31] == "T"
+    and text_of(tab, ".verdict, .triplet.new") == ""
 }
 
 test "changing the other strand changes the gene's letter to its partner" {
@@ -59,7 +60,7 @@ test "the triplets after a new stop are faded" {
   tab = open_tab("/?view=1848320-1848359")
   tap_track(tab, 28.5 * 32.0)
   tab.click("Change to A")
-  expect text_of(tab, ".swapped") == "Stop 213 | Stop 171"
+  expect text_of(tab, ".triplet.new") == "Stop 213 | Stop 171"
   expect text_of(tab, ".unread")
     == "Tyr 214 | Ser 215 | Arg 216 | Ala | Tyr 172 | Ser 173 | Arg 174 | Ala"
 }

@@ -35,5 +35,5 @@ footer { display: flex; align-items: center; gap: 10px; margin-top: auto; }
 .protein-bar { display: flex; flex: 1; align-items: center; gap: 1px; height: 16px; }
 .protein-bar i { flex-basis: 0; min-width: 4px; height: 10px; border-radius: 3px; }
 .kept { background: var(--tone); }
-.protein-bar .new { height: 16px; background: var(--lantern); }
+.protein-bar .new { height: 16px; background: var(--new); }
 .lost { outline: 1px dashed var(--verdict); outline-offset: -1px; }

@@ -12,7 +12,7 @@ test "each protein is spelled out, with what the change makes new or loses" {
   expect tab.texts(css(":nth-child(2 of .protein) button")).join("")
     == "MPFLYYFELYRYVVMAQRLPRCLRSNSSSRISIRGRSLLILKPSHVFGSGDLEADGIYLDPLAQCVPVPHVARLITLRRKCN"
   lost = tab.texts(css(".lost")).join("")
-  expect lost.size == 96 and lost.starts_with("LSLLDV") and text_of(tab, ".new") == "W"
+  expect lost.size == 96 and lost.starts_with("LSLLDV") and text_of(tab, ".beads .new") == "W"
 }
 
 test "an amino acid leads to the first letter of its triplet" {

@@ -24,7 +24,7 @@ test "a letter can be chosen, changed and put back without a pointer" {
   press_all(tab, "g enter right g")
   expect text_of(tab, ".verdict") == "Cut short | Unchanged | Altered"
   press_all(tab, "escape")
-  expect tab.count(css(".verdict, .swapped")) == 0
+  expect tab.count(css(".verdict, .triplet.new")) == 0
 }
 
 test "the choice stops at the chromosome's first letter" {

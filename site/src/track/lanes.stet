@@ -1,10 +1,11 @@
 // Each version of a gene has a lane, where its exons are boxes on a line.
 import ../genetics/change { Change }
+import ../genetics/code { Amino }
 import ../genetics/invent { moth }
 import ../genetics/report { Report }
 import ../genetics/span { Span }
-import ../genetics/version { Version }
-import ../layout/tiles { Tile, tiles }
+import ../genetics/version { Version, triplet_of }
+import ../layout/tiles { tiles }
 import ../state/camera
 import ../state/choice
 import ./shapes { Across, Bar, Label, across, lane_height, lanes_top }
@@ -29,28 +30,49 @@ pub view Lanes() {
 
 view Lane(version: Version) {
   live change = change_to_gene(version)
-  live report = @change.map(found => Report(moth.dna, version, copy found))
+  live report: Report? = if @change is none { none } else { Report(moth.dna, version, @change) }
+  live new_runs = tiles(@report?.new_letters() else [], _ => 0)
 
-  whole = across(camera.frame, version.exons.extent())
-  room = Across { left: max(whole.left, 12.0), right: min(whole.right, camera.width) }
-  length = @report?.length() else "{version.protein_size()} amino acids"
-
-  <text class="name" x={room.left} y="12">
-    {room.fitting(["{version.name} {version.strand().arrow} {length}", "{version.name}"])}
-  </text>
+  <Heading version={version} report={@report}/>
   for index, gap in version.exons.gaps() key index {
     if not gap.overlaps(camera.visible) { continue }
-    if @report is some(report) and report.message.joined.has(gap.start) {
-      <Bar class="retained" place={across(camera.frame, gap)} top={line_y - 5.0} tall={10.0}/>
-    }
-    <Gap gap={gap} step={F64(version.strand().step)}/>
+    stays_in = @report is some(report) and report.message.joined.has(gap.start)
+    <Gap gap={gap} step={F64(version.strand().step)} stays_in={stays_in}/>
   }
   for exon in version.exons.spans key exon.start {
     if exon.overlaps(camera.visible) { <Exon exon={exon} coding={version.coding_extent()}/> }
   }
-  for tile in tiles(version, camera.letters) key tile.span.start {
-    <Triplet version={version} tile={tile} is_kept={@report?.keeps(tile.number) else true}/>
+
+  // These show how far the new reading goes from afar, or in a gap that's shrunk.
+  for run in @new_runs key run.span.start {
+    if run.span.overlaps(camera.visible) {
+      <Bar
+        class="new-run"
+        place={across(camera.frame, run.span)}
+        top={box_top}
+        tall={box_height}
+        rx="3"
+      />
+    }
   }
+  if not camera.letters.is_empty() { <Triplets version={version} change={@change}/> }
+}
+
+// Where there's little room, the verdict is the last thing to go but the name.
+view Heading(version: Version, report: Report?) {
+  whole = across(camera.frame, version.exons.extent())
+  room = Across { left: max(whole.left, 12.0), right: min(whole.right, camera.width) }
+  length = report?.length() else "{version.protein_size()} amino acids"
+  names: List<Text> = ["{version.name} {version.strand().arrow} {length}", "{version.name}"]
+
+  <text class="name" x={room.left} y="12">
+    if report?.verdict is some(verdict)
+        and names.first_where(name => room.fits("{name} · {verdict.label}")) is some(name) {
+      "{name} · " <tspan class="{verdict.name}">{verdict.label}</tspan>
+    } else {
+      {room.fitting(names)}
+    }
+  </text>
 }
 
 fn change_to_gene(version: Version) -> Change? {
@@ -59,7 +81,7 @@ fn change_to_gene(version: Version) -> Change? {
 }
 
 // A gap shows its true length, and arrowheads that point the way of reading.
-view Gap(gap: Span, step: F64) {
+view Gap(gap: Span, step: F64, stays_in: Bool) {
   place = across(camera.frame, gap)
   count = ((place.width() + 24.0) / 44.0).floor().to_int_clamped(0, 100)
   heads = List.filled_by(count, i => {
@@ -67,9 +89,17 @@ view Gap(gap: Span, step: F64) {
     "M{x - 2.0 * step} {line_y - 3.5}l{4.0 * step} 3.5l{-4.0 * step} 3.5"
   })
 
+  if stays_in {
+    <Bar class="retained" place={place} top={line_y - 5.0} tall={10.0}/>
+  }
   <g class="gap">
     <path d="M{place.left} {line_y}H{place.right}{heads.join("")}"/>
-    <Label place={place} y={line_y + 15.0} choices={[gap.size().with_commas()]}/>
+    // Triplets may be drawn in a gap that stays in, so its length goes below them.
+    <Label
+      place={place}
+      y={line_y + if stays_in { 21.0 } else { 15.0 }}
+      choices={[gap.size().with_commas()]}
+    />
   </g>
 }
 
@@ -88,30 +118,57 @@ view Exon(exon: Span, coding: Span) {
   }
 }
 
-view Triplet(version: Version, tile: Tile, is_kept: Bool) {
-  live usual = version.amino(moth.dna, tile.number)
-  live amino = if choice.change is some(:swap(swap)) {
-    swap.amino(moth.dna, version, tile.number)
-  } else {
-    @usual
+// The triplets as they're now read, and then the usual ones that reading never reaches.
+view Triplets(version: Version, change: Change?) {
+  live report = Report(moth.dna, version, change)
+
+  for tile in tiles(camera.letters, position => @report.triplet_on(position)) key tile.span.start {
+    <ReadTriplet report={@report} number={tile.number} place={across(camera.frame, tile.span)}/>
   }
 
-  place = across(camera.frame, tile.span)
+  unread = camera.letters.filter(
+    position => @report.message.has(position) and @report.triplet_on(position) is none
+  )
 
+  for tile in tiles(unread, position => version.to_coding(position).map(triplet_of))
+      key tile.span.start {
+    <Triplet
+      place={across(camera.frame, tile.span)}
+      number={tile.number}
+      amino={version.amino(moth.dna, tile.number)}
+      fate={:unread}
+      is_split={version.is_split(tile.number)}
+    />
+  }
+}
+
+view ReadTriplet(report: Report, number: Int, place: Across) {
+  <Triplet
+    place={place}
+    number={number}
+    amino={report.after.get(number - 1) else Amino.stop}
+    fate={if report.sources[number - 1].is_new() { :new } else { :kept }}
+    is_split={report.is_split(number)}
+  />
+}
+
+type Fate = kept | new | unread
+
+view Triplet(place: Across, number: Int, amino: Amino, fate: Fate, is_split: Bool) {
   <g
     class="triplet"
-    class.even={tile.number % 2 == 0}
-    class.first={tile.number == 1 and @amino == :met}
-    class.swapped={@amino != @usual}
-    class.unread={not is_kept and @amino == @usual}
-    class.last={@amino == :stop}
-    class.parted={version.is_split(tile.number)}
+    class.even={number % 2 == 0}
+    class.first={number == 1}
+    class.new={fate == :new}
+    class.unread={fate == :unread}
+    class.last={amino == :stop}
+    class.parted={is_split}
   >
     <Bar place={place} top={box_top} tall={box_height} rx="3"/>
     <Label
       place={place}
       y={line_y + 4.0}
-      choices={["{@amino.short} {tile.number}", "{@amino.short}", "{@amino.letter}"]}
+      choices={["{amino.short} {number}", "{amino.short}", "{amino.letter}"]}
     />
   </g>
 }

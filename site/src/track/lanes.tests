@@ -1,4 +1,4 @@
-import test_tabs { css, open_tab }
+import test_tabs { BrowserTab, css, open_tab }
 import ../helpers { click, extent_of, text_of }
 
 with test_tabs
@@ -45,16 +45,17 @@ test "a gap that stays in is marked, only in the versions that cut there" {
   expect tab.count(css(".retained")) == 2
     and tab.count(css(":nth-child(2 of .lane) .retained")) == 0
 
-  // Triplet 69 begins TC before the gap, so it is still serine whatever follows. The rest are lost.
-  expect tab.count(css(".unread")) == 22 and text_of(tab, ".triplet:not(.unread)") == "S | S"
+  // Triplet 69 now ends in the gap, and so does reading, so nothing of this exon is read.
+  expect tab.count(css(".unread")) == 24 and text_of(tab, ".triplet:not(.unread)") == ""
 }
 
 test "a lane's label follows the change" {
   tab = open_tab("/?letter=1848331&to=t")
   expect text_of(tab, ".lane .name")
-    == "GLOW6.1 → 291 amino acids | GLOW6.2 → 249 amino acids | GLOW6.3 → 158 of 165 amino acids"
+    == "GLOW6.1 → 291 amino acids · Altered | GLOW6.2 → 249 amino acids · Altered | "
+      + "GLOW6.3 → 158 of 165 amino acids · Cut short"
   tab.visit("/?letter=1842925&to=a")
-  expect tab.texts(css(".lane .name"))[0] == "GLOW6.1 → 85 amino acids, down from 291"
+  expect tab.texts(css(".lane .name"))[0] == "GLOW6.1 → 85 amino acids, down from 291 · Cut short"
 }
 
 test "triplets beyond a stop in a gap are faded, even if the new protein ends like the old" {
@@ -63,4 +64,55 @@ test "triplets beyond a stop in a gap are faded, even if the new protein ends li
   tab = open_tab("/?view={last - 18}-{last + 18}&letter=405990&to=a")
   lane = ":nth-child(2 of .lane)"
   expect tab.count(css("{lane} .last")) == 1 and text_of(tab, "{lane} .triplet:not(.unread)") == ""
+}
+
+// The labels of some of a lane's triplets, from left to right. Lanes count from 1.
+fn triplets(tab: BrowserTab, lane: Int, kind: Str) -> List<Text> {
+  tab.texts(css(":nth-child({lane} of .lane) .triplet{kind}"))
+}
+
+test "after a frameshift, the lanes read other triplets as far as the new stop" {
+  tab = open_tab("/?letter=1845043&del=1")
+  expect text_of(tab, ".name tspan") == "Cut short | Unchanged | Cut short"
+  expect triplets(tab, each(1, 3), ".new")[..4] == ["Gly 77", "Trp 78", "Lys 79", "Gly 80"]
+
+  // There are 20 pixels to a letter, and the stop is at 1,845,279.
+  tab.visit("/?view=1845269-1845332&letter=1845043&del=1")
+  expect triplets(tab, 1, ".last") == ["Stop 122"]
+  expect extent_of(tab, ":nth-child(1 of .lane) .last rect") == [200.0, 60.0]
+}
+
+test "a lane reads on into a gap that stays in, as far as its stop" {
+  tab = open_tab("/?letter=1951081&to=a")
+  expect tab.texts(css(".name tspan"))[0] == "Cut short"
+  expect triplets(tab, 1, ".new")[..3] == ["Ile 63", "Lys 64", "Gln 65"]
+  tab.visit("/?view=1951341-1951404&letter=1951081&to=a")
+  expect triplets(tab, 1, "").last() == "Stop 153"
+  expect extent_of(tab, ":nth-child(1 of .lane) .last rect") == [200.0, 60.0]
+  tab.visit("/?view=1951001-1952280&letter=1951081&to=a")
+  expect extent_of(tab, ":nth-child(1 of .lane) .new-run") == [80.0, 273.0]
+}
+
+test "a lane reads on past the usual stop" {
+  tab = open_tab("/?view=1848331-1848394&letter=1848331&del=2")
+  expect triplets(tab, 3, ".last") == ["Stop 177"] and triplets(tab, 3, ".unread").is_empty()
+  expect extent_of(tab, ":nth-child(3 of .lane) .last rect") == [1120.0, 60.0]
+}
+
+test "a triplet is marked as split by where it's now read, and never just for a deletion" {
+  // With one letter gone, the exon ends one letter into a triplet, in place of two.
+  tab = open_tab("/?view=1904331-1904394&letter=1904380&del=1")
+  expect extent_of(tab, ":nth-child(1 of .lane) .parted rect") == [620.0, 20.0]
+
+  // One more letter at the end of the exon completes its last triplet.
+  tab.visit("/?view=1904331-1904394&letter=1904362&ins=c")
+  expect triplets(tab, 1, ".parted").is_empty() and triplets(tab, 1, ".new")[0] == "Phe"
+}
+
+test "only the changed gene's lanes give a verdict, and they still do on a phone" {
+  tab = open_tab("/?view=1900501-1908000&letter=1951081&to=a")
+  expect tab.count(css(".lane .name")) == 3 and tab.count(css(".name tspan")) == 0
+  tab.resize(320, 700)
+  tab.visit("/?letter=1951081&to=a")
+  expect text_of(tab, ".lane .name") == "SIP8.1 · Cut short | SIP8.2 · Cut short"
 }
