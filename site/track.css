@@ -37,6 +37,14 @@
   text { fill: var(--foreground); font: 600 13px var(--font-letters); }
 }
 
+.deleted {
+  rect { fill: var(--sheet); opacity: 0.5; }
+  line { stroke: var(--cut-short); stroke-width: 2; }
+}
+
+.inserted path, .raised path { fill: var(--new); stroke: var(--new); stroke-width: 2; }
+.tray { fill: none; stroke: var(--new); stroke-width: 1.5; }
+
 #hatching path { stroke: var(--rule); stroke-width: 1.2; opacity: 0.7; }
 .folds { fill: url(#hatching); }
 

@@ -2,10 +2,10 @@
 import ../genetics/invent { moth }
 import ../genetics/span { Span, chromosome_length }
 import ../state/camera
-import ./shapes { Bar, Caption, Label, across, lanes_top, track_height }
+import ./shapes { Bar, Caption, Label, across }
 
 const bin_size = 50_000
-const floor = track_height - 10.0
+live floor = shapes.track_height - 10.0
 const tallest_bar = 184.0
 
 // `share` compares the count with the highest one.
@@ -28,17 +28,17 @@ fn count_bins() -> List<Bin> {
 pub view Density() {
   centromere = across(camera.frame, moth.centromere)
 
-  <Caption top={lanes_top}>"Genes in each {bin_size.with_commas()} letters"</Caption>
-  <Label class="landmark" place={centromere} y={floor - 6.0} choices={["centromere"]}/>
+  <Caption top={shapes.lanes_top}>"Genes in each {bin_size.with_commas()} letters"</Caption>
+  <Label class="landmark" place={centromere} y={@floor - 6.0} choices={["centromere"]}/>
   for bin in bins key bin.span.start {
     if bin.count == 0 or not bin.span.overlaps(camera.visible) { continue }
     place = across(camera.frame, bin.span)
-    top = floor - bin.share * tallest_bar
+    top = @floor - bin.share * tallest_bar
     <g class="bin">
       <Bar
         place={place}
         top={top}
-        tall={floor - top}
+        tall={@floor - top}
         rx="4"
         fill-opacity={0.35 + 0.65 * bin.share}
       />

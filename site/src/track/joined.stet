@@ -2,9 +2,9 @@
 import ../genetics/exons { Exons }
 import ../genetics/span { Position }
 import ../state/camera
-import ./shapes { Across, Bar, across, band_top, lanes_top }
+import ./shapes { Across, Bar, across }
 
-const bar_top = band_top + 42.0
+live bar_top = shapes.band_top + 42.0
 const bar_height = 20.0
 
 // The gene that's drawn joined. Close up, the what-if squares take its place.
@@ -21,7 +21,7 @@ fn slot(exons: Exons, index: Int) -> Across {
 
 // The letter at a point of the track, if that's on the bar.
 pub fn position_at(x: F64, y: F64) -> Position? {
-  if y < bar_top or y > bar_top + bar_height { return none }
+  if y < @bar_top or y > @bar_top + bar_height { return none }
   exons = (try @shown).versions[0].exons
   for index, exon in exons.spans {
     place = slot(exons, index)
@@ -43,19 +43,19 @@ pub view Joined() {
       place = slot(exons, index)
       number = gene.exon_number(exon.start) else panic("it's one of the gene's exons")
       if exon.overlaps(camera.visible) { <path d={ribbon(across(camera.frame, exon), place)}/> }
-      <Bar place={place} top={bar_top} tall={bar_height} rx="3"/>
-      <text x={place.middle()} y={bar_top + 14.0}>
+      <Bar place={place} top={@bar_top} tall={bar_height} rx="3"/>
+      <text x={place.middle()} y={@bar_top + 14.0}>
         {place.fitting(["exon {number}", "{number}"])}
       </text>
     }
   </g>
-  <text class="landmark" x={camera.width / 2.0} y={bar_top + bar_height + 16.0}>
+  <text class="landmark" x={camera.width / 2.0} y={@bar_top + bar_height + 16.0}>
     "The exons of {gene.versions[0].name}, joined: {exons.size.with_commas()} letters"
   </text>
 }
 
 fn ribbon(from: Across, to: Across) -> Text {
-  (top, bend) = (lanes_top + 20.0, (band_top + bar_top) / 2.0)
-  "M{from.left} {top}V{band_top}C{from.left} {bend} {to.left} {bend} {to.left} {bar_top}H{to.right}"
-    + "C{to.right} {bend} {from.right} {bend} {from.right} {band_top}V{top}z"
+  (top, bend) = (shapes.lanes_top + 20.0, (shapes.band_top + @bar_top) / 2.0)
+  "M{from.left} {top}V{shapes.band_top}C{from.left} {bend} {to.left} {bend} {to.left} {@bar_top}H{to.right}"
+    + "C{to.right} {bend} {from.right} {bend} {from.right} {shapes.band_top}V{top}z"
 }

@@ -3,12 +3,13 @@ import ../genetics/change { Change }
 import ../genetics/code { Amino }
 import ../genetics/invent { moth }
 import ../genetics/report { Report }
-import ../genetics/span { Span }
+import ../genetics/span { Position, Span }
 import ../genetics/version { Version, triplet_of }
 import ../layout/tiles { tiles }
 import ../state/camera
 import ../state/choice
-import ./shapes { Across, Bar, Label, across, lane_height, lanes_top }
+import ./indels { Tray }
+import ./shapes { Across, Bar, Label, across }
 
 // These are measured from the top of a lane.
 const box_top = 18.0
@@ -20,7 +21,7 @@ pub view Lanes() {
     for index, version in gene.versions key index {
       <g
         class="lane {gene.strand().name}"
-        transform="translate(0 {lanes_top + F64(index) * lane_height})"
+        transform="translate(0 {shapes.lanes_top + F64(index) * shapes.lane_height})"
       >
         if version.exons.extent().overlaps(camera.visible) { <Lane version={version}/> }
       </g>
@@ -31,12 +32,20 @@ pub view Lanes() {
 view Lane(version: Version) {
   live change = change_to_gene(version)
   live report: Report? = if @change is none { none } else { Report(moth.dna, version, @change) }
-  live new_runs = tiles(@report?.new_letters() else [], _ => 0)
 
   <Heading version={version} report={@report}/>
+  <g transform="translate(0 {shapes.raised_height})">
+    <Pieces version={version} report={@report}/>
+    if not camera.letters.is_empty() { <Triplets version={version} change={@change}/> }
+  </g>
+}
+
+view Pieces(version: Version, report: Report?) {
+  live new_runs = tiles(report?.new_letters() else [], _ => 0)
+
   for index, gap in version.exons.gaps() key index {
     if not gap.overlaps(camera.visible) { continue }
-    stays_in = @report is some(report) and report.message.joined.has(gap.start)
+    stays_in = report is some(changed) and changed.message.joined.has(gap.start)
     <Gap gap={gap} step={F64(version.strand().step)} stays_in={stays_in}/>
   }
   for exon in version.exons.spans key exon.start {
@@ -55,7 +64,6 @@ view Lane(version: Version) {
       />
     }
   }
-  if not camera.letters.is_empty() { <Triplets version={version} change={@change}/> }
 }
 
 // Where there's little room, the verdict is the last thing to go but the name.
@@ -126,6 +134,8 @@ view Triplets(version: Version, change: Change?) {
     <ReadTriplet report={@report} number={tile.number} place={across(camera.frame, tile.span)}/>
   }
 
+  if indels.tray is some(tray) { <Raised report={@report} tray={tray}/> }
+
   unread = camera.letters.filter(
     position => @report.message.has(position) and @report.triplet_on(position) is none
   )
@@ -140,6 +150,24 @@ view Triplets(version: Version, change: Change?) {
       is_split={version.is_split(tile.number)}
     />
   }
+}
+
+// The triplets of inserted letters are raised above the lane, in line with those letters.
+view Raised(report: Report, tray: Tray) {
+  message = report.message
+  count = message.inserted.size
+  found = tiles(List.filled_by(count, i => Position(i + 1)), column => {
+    index = if message.joined.strand == :forward { column - 1 } else { count - column }
+    report.triplet_at(message.at + index)
+  })
+
+  if found.is_empty() { return }
+  <g class="raised" transform="translate(0 {-shapes.raised_height})">
+    for tile in found key tile.span.start {
+      <ReadTriplet report={report} number={tile.number} place={tray.across(tile.span)}/>
+    }
+    <path d="M{tray.x} {box_top + box_height}v{shapes.raised_height}"/>
+  </g>
 }
 
 view ReadTriplet(report: Report, number: Int, place: Across) {

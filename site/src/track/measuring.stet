@@ -2,7 +2,7 @@
 import ../layout/measurement { Measurement }
 import ../state/camera
 import ../state/tape
-import ./shapes { band_top, ruler_bottom }
+import ./shapes { ruler_bottom }
 
 const tape_y = ruler_bottom - 1.0
 const label_width = 152.0
@@ -20,7 +20,7 @@ pub view Tape() {
     if ends.all(x => x < 0.0) or ends.all(x => x > camera.width) { return }
     left = ((ends[0] + ends[1] - label_width) / 2.0).clamp(0.0, camera.width - label_width)
     <g class="tape">
-      <path d="M{ends[0]} {ruler_bottom}V{band_top}M{ends[1]} {ruler_bottom}V{band_top}"/>
+      <path d="M{ends[0]} {ruler_bottom}V{shapes.band_top}M{ends[1]} {ruler_bottom}V{shapes.band_top}"/>
       <line x1={ends[0]} x2={ends[1]} y1={tape_y} y2={tape_y}/>
       <rect x={left} y={tape_y - 10.0} width={label_width} height="20" rx="10"/>
       <text x={left + label_width / 2.0} y={tape_y + 4.0}>{describe(measured)}</text>

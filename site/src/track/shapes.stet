@@ -3,13 +3,18 @@ import ../genetics/bases { Strand }
 import ../genetics/span { Span }
 import ../layout/frame { Frame }
 import ../state/camera
+import ../state/choice
 
 pub const ruler_bottom = 32.0
 pub const strand_height = 22.0
-pub const lanes_top = 94.0
-pub const lane_height = 50.0
-pub const band_top = 250.0
-pub const track_height = 336.0
+
+// Inserted letters get a row below the strands, and their triplets get one in each lane.
+live is_inserting = choice.indel is some(indel) and indel.is_insertion()
+pub live raised_height = if @is_inserting { 26.0 } else { 0.0 }
+pub live lanes_top = if @is_inserting { 134.0 } else { 94.0 }
+pub live lane_height = 50.0 + @raised_height
+pub live band_top = @lanes_top + 3.0 * @lane_height + 6.0
+pub live track_height = @band_top + 86.0
 
 pub fn strand_top(strand: Strand) -> F64 {
   if strand == :forward { 40.0 } else { 64.0 }

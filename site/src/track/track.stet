@@ -8,11 +8,12 @@ import ../state/camera
 import ../state/choice
 import ../state/tape
 import ./density { Density }
+import ./indels { IndelMarks }
 import ./joined { Joined }
 import ./keys
 import ./lanes { Lanes }
 import ./measuring { Tape, TapeReading }
-import ./shapes { Bar, across, band_top, ruler_bottom, strand_height, strand_top, track_height }
+import ./shapes { Bar, across, ruler_bottom, strand_height, strand_top }
 import ./strands { Strands }
 import ./what_if { WhatIf }
 
@@ -39,6 +40,8 @@ fn tap(x: F64, y: F64) {
 
   if tape.is_out {
     tape.put_end_at(x)
+  } else if indels.is_on_tray(x, y) {
+    return  // An inserted letter has no position to choose.
   } else if joined.position_at(x, y) is some(position) {
     choice.visit(position)
   } else if camera.is_far {
@@ -50,10 +53,11 @@ fn tap(x: F64, y: F64) {
 
 fn tap_letter(position: Position, y: F64) {
   row = Strand.all.first_where(strand => 0.0 <= y - strand_top(strand) <= strand_height)
+  square = what_if.row_at(y)  // Choosing may undo an insertion, which moves the squares.
   choice.choose(position, strand: row)
   if camera.detail != :letters or camera.frame.is_shrunk(position) {
     camera.show_letter(position)
-  } else if what_if.row_at(y) is some(base) and moth.gene_at(position) is not none {
+  } else if square is some(base) and moth.gene_at(position) is not none {
     choice.change_to(base)
   }
 }
@@ -69,7 +73,7 @@ fn turn_wheel(event: PointerEvent) {
 pub view Track() {
   <svg
     id="track"
-    viewBox="0 0 {camera.width} {track_height}"
+    viewBox="0 0 {camera.width} {shapes.track_height}"
     role="application"
     aria-label="Gene track"
     tabindex="0"
@@ -92,6 +96,7 @@ pub view Track() {
     <Ruler/>
     <Strands/>
     if choice.letter is some(letter) { <ChosenLetter letter={letter}/> }
+    <IndelMarks/>
     <Tape/>
   </svg>
   <TapeReading/>
@@ -130,7 +135,11 @@ view Folds() {
   if camera.shrunk_by > 0.0 {
     <g class="folds" opacity={camera.shrunk_by}>
       for fold in camera.folds.filter(other => other.overlaps(camera.visible)) key fold.start {
-        <Bar place={across(camera.frame, fold)} top={ruler_bottom} tall={band_top - ruler_bottom}/>
+        <Bar
+          place={across(camera.frame, fold)}
+          top={ruler_bottom}
+          tall={shapes.band_top - ruler_bottom}
+        />
       }
     </g>
   }
@@ -145,7 +154,7 @@ view ChosenLetter(letter: choice.Letter) {
       class.thin={place.width() < 3.0}
       place={place}
       top={ruler_bottom}
-      tall={band_top - ruler_bottom}
+      tall={shapes.band_top - ruler_bottom}
     />
     <Bar class="ring" place={place} top={strand_top(letter.strand)} tall={strand_height} rx="4"/>
   </g>

@@ -5,12 +5,12 @@ import ../genetics/change { Swap, Verdict }
 import ../genetics/invent { moth }
 import ../genetics/span { Position, Span }
 import ../state/camera
-import ./shapes { Bar, Caption, across, band_top }
+import ./shapes { Bar, Caption, across }
 
-const rows_top = band_top + 22.0
+live rows_top = shapes.band_top + 22.0
 const row_height = 15.0
 
-fn row_top(base: Base) -> F64 { rows_top + F64(Int(base)) * row_height }
+fn row_top(base: Base) -> F64 { @rows_top + F64(Int(base)) * row_height }
 
 // The new letter whose row is at this height.
 pub fn row_at(y: F64) -> Base? {
@@ -28,7 +28,7 @@ fn try_all(position: Position) -> List<(Base, Verdict)> {
 
 pub view WhatIf() {
   <g class="what-if">
-    <Caption top={band_top}>
+    <Caption top={shapes.band_top}>
       if camera.width < 700.0 {
         "If changed:"
       } else {
