@@ -1,12 +1,7 @@
-.editor { display: grid; grid-template-columns: 16rem 1fr; gap: 14px 20px; }
-.picker { display: grid; grid-template-columns: minmax(0, 1fr); align-content: start; gap: 10px; }
-
-.outcomes {
-  display: grid;
-  grid-template-columns: repeat(auto-fit, minmax(16rem, 1fr));
-  align-content: start;
-  gap: 12px;
-}
+.editor { display: grid; grid-template: auto 1fr / 16rem minmax(0, 1fr); gap: 14px 20px; }
+.outcomes { display: grid; grid-template-columns: repeat(auto-fit, minmax(16rem, 1fr)); gap: 12px; }
+.picker { display: grid; grid-row: span 2; align-content: start; gap: 10px; }
+.indel-form { display: flex; flex-wrap: wrap; align-items: end; gap: 10px 16px; }
 
 header { display: flex; align-items: center; justify-content: space-between; }
 h2 { margin: 0; font: 600 1.05rem var(--font-sans); }
@@ -31,5 +26,6 @@ p { margin: 0; }
 .bases small { color: inherit; font: 0.68rem var(--font-sans); }
 
 @media (width < 720px) {
-  .editor { grid-template-columns: 1fr; }
+  .editor { grid-template: none / minmax(0, 1fr); }
+  .picker { grid-row: auto; }
 }

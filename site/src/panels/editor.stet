@@ -10,6 +10,7 @@ import ./outcome { Outcome }
 pub view Editor(letter: Letter) {
   <div class="editor">
     <Picker letter={letter}/>
+    <div class="indel-form"><IndelForm letter={letter}/></div>
     <div class="outcomes" aria-live="polite">
       if choice.gene is some(gene) {
         for version in gene.versions key version.name {
@@ -76,6 +77,5 @@ view Picker(letter: Letter) {
         }
       </p>
     }
-    <IndelForm letter={letter}/>
   </section>
 }
