@@ -77,11 +77,6 @@ pub fn Report.kept_count(self) -> Int {
   @sources[..@after.size].count(source => not source.is_new())
 }
 
-// Whether a triplet of the usual protein, or its stop, still plays its part.
-pub fn Report.keeps(self, number: Int) -> Bool {
-  @sources.any(source => source.usual_number == number)
-}
-
 // The number of the triplet in which the letter at an offset of the message is now read, if it is.
 pub fn Report.triplet_at(self, offset: Int) -> Int? {
   if @lead <= offset < @lead + 3 * @sources.size { triplet_of(offset - @lead + 1) } else { none }

@@ -98,7 +98,7 @@ test "a triplet is shown as kept just if it's still reached in step, and means t
         }
 
         if firsts.get(report.after.size) == usual_firsts[usual.size - 1] { kept.push(usual.size) }
-        expect List.filled_by(usual.size, i => i + 1).filter(number => report.keeps(number)) == kept
+        expect report.sources.filter_map(source => source.usual_number) == kept
       }
     }
   }

@@ -7,7 +7,7 @@ small { display: block; font-weight: 400; }
 
 .beads { display: flex; flex-wrap: wrap; align-content: start; gap: 2px 1px; }
 button { width: 15px; min-height: 0; font: 12px / 19px var(--font-letters); text-align: center; }
-button:nth-child(10n) { margin-right: 6px; }
+button.tenth { margin-right: 6px; }
 button:hover { outline: 2px solid var(--foreground); }
 button.new { background: var(--new); color: var(--sheet); font-weight: 700; }
 button.lost { background: none; color: var(--muted-foreground); text-decoration: line-through; }

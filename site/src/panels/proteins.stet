@@ -9,21 +9,31 @@ import ../state/choice
 
 type Fate = kept | new | lost
 
-// `spot` is the first letter of its triplet.
-data Bead { amino: Amino, fate: Fate, spot: Spot }
+// `spot` is the first letter of its triplet. One that's lost has its number in the usual protein.
+data Bead { amino: Amino, number: Int, fate: Fate, spot: Spot }
 
+// The usual amino acids that aren't kept go just before the next one that is.
 fn beads(version: Version, report: Report) -> List<Bead> {
-  List.filled_by(max(report.before.size, report.after.size), i => {
-    if report.after.get(i) is some(amino) {
-      source = report.sources[i]
-      Bead { amino, fate: if source.is_new() { :new } else { :kept }, spot: source.spot }
-    } else {
-      Bead {
-        amino: report.before[i],
-        fate: :lost,
-        spot: :usual(version.triplet_positions(i + 1)[0]),
-      }
+  var found = List<Bead>(), passed = 0
+  for i, amino in report.after {
+    source = report.sources[i]
+    if source.usual_number is some(number) {
+      found.append(lost_beads(version, report, passed, number - 1))
+      passed = number
     }
+
+    fate: Fate = if source.is_new() { :new } else { :kept }
+    found.push(Bead { amino, number: i + 1, fate, spot: source.spot })
+  }
+
+  found + lost_beads(version, report, passed, report.before.size)
+}
+
+fn lost_beads(version: Version, report: Report, from: Int, until: Int) -> List<Bead> {
+  List.filled_by(until - from, i => {
+    number = from + i + 1
+    spot = Spot.usual(version.triplet_positions(number)[0])
+    Bead { amino: report.before[number - 1], number, fate: :lost, spot }
   })
 }
 
@@ -54,15 +64,25 @@ pub view Proteins() {
 view Protein(version: Version) {
   live report = Report(moth.dna, version, choice.change)
 
+  kept = @report.kept_count()
+
   <section class="protein {version.strand().name}">
-    <h3>{version.name} " " <small class="muted">{@report.length()}</small></h3>
+    <h3>
+      {version.name} " " <small class="muted">{@report.length()}</small>
+      if @report.verdict != :unchanged {
+        <small class="tally muted">
+          "{kept} kept, {@report.after.size - kept} new, {@report.before.size - kept} struck out"
+        </small>
+      }
+    </h3>
     <div class="beads">
       // Tab would stop at hundreds of these. From the keyboard, the search finds a coding position.
       for i, bead in beads(version, @report) key i {
         <button
           class="plain amino {bead.amino.chemistry.name} {bead.fate.name}"
+          class.tenth={bead.number % 10 == 0}
           tabindex="-1"
-          data-tip="{bead.amino.title} {i + 1}"
+          data-tip="{bead.amino.title} {bead.number}"
           on.click={show_source(bead)}
         >
           {bead.amino.letter}
