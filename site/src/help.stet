@@ -42,6 +42,28 @@ view Glossary() {
     "A yellow triplet is split between two exons, and is read as one."
   </p>
   <p>
+    <b>"Frameshift. "</b>
+    "Triplets are counted off from the start, with nothing between them. So deleting or inserting "
+    "a number of letters that isn't a multiple of three puts all the later ones out of step. They "
+    "spell other amino acids, and usually soon meet a stop."
+  </p>
+  <p>
+    <b>"In frame. "</b>
+    "Deleting three letters, or any multiple of three, keeps the later triplets in step. The "
+    "protein loses a few amino acids, but usually goes on to its own stop, so it's altered though "
+    "it's shorter. Inserting a multiple of three adds a few in the same way."
+  </p>
+  <p>
+    <b>"Seeing a change. "</b>
+    "Deleted letters are struck out. Inserted ones hang below the strands, and have no positions. "
+    "New amino acids are blue, a new stop is red, and triplets that are no longer read are faded."
+  </p>
+  <p>
+    <b>"Repeats. "</b>
+    "Deleting either G of GG spells the same chromosome. Of such changes, you're shown the last, "
+    "as the gene is read, that breaks no splice signal, start or stop, or else the last of all."
+  </p>
+  <p>
     <b>"Cut short or altered. "</b>
     "A protein is cut short if reading meets a stop earlier in the message than the usual stop, "
     "however long the protein is, unless it still begins with the whole usual protein. "
@@ -49,7 +71,7 @@ view Glossary() {
   </p>
   <p>
     <b>"What's simplified. "</b>
-    "A gap whose GT or AG is changed always stays in, and a version that loses its ATG makes "
+    "A gap whose GT or AG is broken always stays in, and a version that loses its ATG makes "
     "nothing. A change never makes a new start or a new cut. "
     "A real cell might skip an exon, start elsewhere or destroy the faulty message."
   </p>

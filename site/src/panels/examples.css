@@ -1,5 +1,5 @@
 .welcome { display: grid; grid-template-columns: 20rem 1fr; gap: 14px 24px; }
-.examples { display: grid; grid-template-columns: repeat(3, 1fr); gap: 10px; }
+.examples { display: grid; grid-template-columns: repeat(auto-fit, minmax(13rem, 1fr)); gap: 10px; }
 
 h2 { margin: 0; font-size: 1.3rem; }
 p { margin: 8px 0 0; }
@@ -27,6 +27,8 @@ button b {
   font: 700 1.2rem / 38px var(--font-letters);
   text-align: center;
 }
+
+.count { --tone: var(--new); }
 
 @media (width < 1100px) {
   .welcome { grid-template-columns: 1fr; }

@@ -34,6 +34,18 @@ test "each example does what its title says" {
       "Cut short | Unchanged | Altered",
       "Nonsense: reading stops early, at triplet 107.",
     ),
+    (
+      "A frameshift",
+      "Cut short | Unchanged | Cut short",
+      "Frameshift: deleting 1 letter puts the triplets that follow out of step. "
+        + "Amino acids: 76 kept, 45 new. Reading ends at another stop, at 1,845,279.",
+    ),
+    (
+      "A deletion in frame",
+      "Altered | Unchanged | Altered",
+      "In frame: deleting 3 letters keeps the triplets that follow in step. "
+        + "Amino acids: 290 kept, 0 new. Reading ends at the usual stop.",
+    ),
   ] {
     click(tab, title)
     expect text_of(tab, ".verdict") == verdicts and tab.texts(css(".reason"))[0] == reason

@@ -86,11 +86,12 @@ test "every key and zoom button does the same, whether or not the view has come 
   expect endings[1] == endings[0]
 }
 
-test "the guide lists the keys, and says what cut short means" {
+test "the guide lists the keys, and says what its terms mean" {
   tab = open_tab("/")
   tab.click("Guide")
   expect tab.has_text(role(:dialog), "Next gene")
   expect tab.has_text(role(:dialog), "cut short if reading meets a stop earlier in the message")
+  expect tab.has_text(role(:dialog), "Frameshift.") and tab.has_text(role(:dialog), "In frame.")
   tab.click("Close")
   expect tab.count(role(:dialog)) == 0
 }
