@@ -56,11 +56,17 @@ pub fn compare(version: Version, message: Message, before: [Amino], after: [Amin
 }
 
 pub fn Change.verdict(self, dna: Dna, version: Version) -> Verdict {
+  claim never panics except ["deep recursion"]
+
   compare(version, @message(dna, version), version.protein(dna), @protein(dna, version))
 }
 
 // A gap whose splice signal is broken stays in the message.
 pub fn Change.message(self, dna: Dna, version: Version) -> Message {
+  claim every position: Int {
+    not version.exons.has(position) or result.joined.has(position)
+  }
+
   match self {
     :swap(swap) => Message.of(swap.splice(dna, version))
     :indel(indel) => Message.after(indel, version.exons)

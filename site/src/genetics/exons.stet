@@ -64,6 +64,11 @@ pub fn Exons.keeping_gap(self, index: Int) -> Exons {
     result.has(position) == (@has(position) or @is_in_gap(index, position))
   }
 
+  claim result.spans.size == @spans.size - 1 and result.extent() == @extent()
+  claim every i in 0..index {
+    result.spans[i].end == @spans[i].end and result.spans[i + 1].start == @spans[i + 1].start
+  }
+
   var spans = copy @spans
   spans[index].end = @spans[index + 1].end
   spans.remove(index + 1)

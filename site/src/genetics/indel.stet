@@ -4,17 +4,19 @@ import ./exons { Exons }
 import ./span { Edge, Position, Span, chromosome_length }
 import ./version { Version }
 
+pub const most_letters = 30
+
 // It takes out the letters from `start` up to `end`, or else puts `letters` in at `start`. Those
 // are the forward strand's, from left to right.
 pub data Indel { start: Edge, end: Edge, letters: List<Base> }
-  where start <= end and (start == end) == (letters.size > 0)
+  where start <= end and (start == end) == (letters.size > 0) and letters.size <= most_letters
 
 pub fn Indel.deleting(span: Span) -> Indel {
   Indel { start: span.start, end: span.end, letters: [] }
 }
 
 pub fn Indel.inserting(edge: Edge, take letters: List<Base>) -> Indel {
-  require letters.size > 0
+  require 1 <= letters.size <= most_letters
 
   Indel { start: edge, end: edge, letters }
 }
@@ -41,7 +43,20 @@ pub fn Indel.joins(self, exons: Exons) -> Bool {
 pub fn Indel.breaks_signal(self, exons: Exons, index: Int) -> Bool {
   require 0 <= index < exons.spans.size - 1
 
+  spec first = exons.spans[index].end
+  spec last = exons.spans[index + 1].start - 1
+  claim if @is_insertion() {
+    result == (first < last and (@start == first + 1 or @start == last))
+  } else {
+    result == any position in @start..@end { exons.is_signal(index, position) }
+  }
+
   gap = Span { start: exons.spans[index].end, end: exons.spans[index + 1].start }
+  prove if @touches(gap) and not @is_insertion() {
+    (@start < gap.start + 2 or gap.end - 2 < @end)
+      == (exons.is_signal(index, max(@start, first)) or exons.is_signal(index, min(@end - 1, last)))
+  }
+
   @touches(gap) and (@start < gap.start + 2 or gap.end - 2 < @end)
 }
 
@@ -61,8 +76,35 @@ pub fn Indel.breaks_anything(self, version: Version) -> Bool {
 
 // The pieces that are joined into the message, which include each gap whose signal is broken.
 pub fn Indel.splice(self, usual: Exons) -> Exons {
+  claim never panics
+  claim result.strand == usual.strand and result.extent() == usual.extent()
+  claim every position: Int {
+    result.has(position)
+      == (usual.has(position) or any gap in 0..usual.spans.size - 1 {
+        @breaks_signal(usual, gap) and usual.is_in_gap(gap, position)
+      })
+  }
+
+  claim if every gap in 0..usual.spans.size - 1 { not @breaks_signal(usual, gap) } {
+    result == usual
+  }
+
   var joined = copy usual
   for gap in reverse 0..usual.spans.size - 1 {
+    invariant joined.strand == usual.strand and joined.extent() == usual.extent()
+    invariant joined.spans.size > gap
+    invariant every i in 0..gap {
+      joined.spans[i].end == usual.spans[i].end
+        and joined.spans[i + 1].start == usual.spans[i + 1].start
+    }
+
+    invariant every position: Int {
+      joined.has(position)
+        == (usual.has(position) or any done in gap..usual.spans.size - 1 {
+          @breaks_signal(usual, done) and usual.is_in_gap(done, position)
+        })
+    }
+
     if @breaks_signal(usual, gap) { joined = joined.keeping_gap(gap) }
   }
 

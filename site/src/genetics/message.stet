@@ -2,7 +2,7 @@
 // with any that are inserted. Offsets count from 0 in the direction of reading.
 import ./bases { Base }
 import ./exons { Exons }
-import ./indel { Indel }
+import ./indel { Indel, most_letters }
 
 // Where a letter of the message comes from. An inserted letter has no position, so it's known by
 // its index among those that are inserted.
@@ -15,7 +15,7 @@ pub type Message {
   pub readonly inserted: List<Base> = [],  // These are as the version reads them.
   edge: Int = 0,                           // Where they go in on the chromosome.
 }
-  claim 0 <= @at <= @at + @deleted <= @joined.size
+  claim 0 <= @at <= @at + @deleted <= @joined.size and @inserted.size <= most_letters
 
 pub fn Message.of(joined: Exons) -> Message { Message { joined } }
 

@@ -2,10 +2,8 @@
 import ./bases { Base, Strand }
 import ./change { Change, Swap }
 import ./dna { Dna }
-import ./indel { Indel }
+import ./indel { Indel, most_letters }
 import ./span { Position, Span }
-
-pub const most_letters = 30
 
 pub type Count = Int where 1 <= it <= most_letters
 pub type Insert = List<Base> where 1 <= it.size <= most_letters

@@ -1,6 +1,44 @@
 // What a student can rely on, for each kind of change.
 part of change
 
+// What the three letters from an offset in the joined pieces stand for, after a swap.
+spec fn Swap.read_at(self, dna: Dna, exons: Exons, offset: Int) -> Amino {
+  decode(
+    @letter(dna, exons.strand, exons.position_of(offset)),
+    @letter(dna, exons.strand, exons.position_of(offset + 1)),
+    @letter(dna, exons.strand, exons.position_of(offset + 2)),
+  )
+}
+
+// A swap moves no letter, so its protein is read straight from the joined pieces.
+pub proof fn swap_is_read_in_place(swap: Swap, dna: Dna, version: Version) {
+  spec joined = swap.splice(dna, version)
+  spec start = joined.read_before(version.to_chromosome(1))
+  spec triplets = (joined.size - start) / 3
+  spec after = Change.swap(swap).protein(dna, version)
+  claim after.is_empty() == (swap.read_at(dna, joined, start) != :met)
+  claim after.size <= triplets
+  claim every i in 0..after.size {
+    after[i] == swap.read_at(dna, joined, start + 3 * i) and after[i] != :stop
+  }
+
+  claim if 0 < after.size < triplets { swap.read_at(dna, joined, start + 3 * after.size) == :stop }
+
+  prove triplets >= 1 by {
+    // A gap that stays in moves the start by no more than it adds to the message.
+    if version.role_of(swap.position) is :splice_signal(gap) {
+      kept_gap_moves_the_rest(version.exons, gap, version.to_chromosome(1))
+    }
+  }
+
+  message = Change.swap(swap).message(dna, version)
+  prove message.has(version.to_chromosome(1))
+    and message.place_of(version.to_chromosome(1)) == start
+  prove every offset in 0..joined.size - 2 {
+    Change.swap(swap).read_at(dna, message, offset) == swap.read_at(dna, joined, offset)
+  }
+}
+
 // A change is never blamed for a protein that it has nothing to do with.
 pub proof fn is_harmless_elsewhere(swap: Swap, dna: Dna, version: Version) {
   require version.starts_on(dna) and not version.exons.has(swap.position)
@@ -29,13 +67,14 @@ pub proof fn is_harmless_outside_the_triplets(swap: Swap, dna: Dna, version: Ver
   start = joined.read_before(version.to_chromosome(1))
   stays_in_step(swap, dna, version, version.coding_size)
   prove every i in 0..version.coding_size / 3 {
-    Change.swap(swap).read_at(dna, Message.of(joined), start + 3 * i) == version.amino(dna, i + 1)
+    swap.read_at(dna, joined, start + 3 * i) == version.amino(dna, i + 1)
   } by {
     stays_in_step(swap, dna, version, 3 * i + 1)
     stays_in_step(swap, dna, version, 3 * i + 2)
     stays_in_step(swap, dna, version, 3 * i + 3)
   }
 
+  swap_is_read_in_place(swap, dna, version)
   runs_from_start_to_stop(version, dna)
 }
 
@@ -87,24 +126,24 @@ pub proof fn changes_one_triplet(swap: Swap, dna: Dna, version: Version, coding:
     after[i] == if i + 1 == number { now } else { before[i] }
   }
 
-  message = Message.of(version.exons)
+  swap_is_read_in_place(swap, dna, version)
   runs_from_start_to_stop(version, dna)
   prove swap.splice(dna, version) == version.exons
   prove every i in 0..version.coding_size / 3 {
-    change.read_at(dna, message, version.lead + 3 * i)
+    swap.read_at(dna, version.exons, version.lead + 3 * i)
       == if i + 1 == number { now } else { version.amino(dna, i + 1) }
   }
 
   // Only one triplet differs, so reading can end only there, at the usual stop or beyond it.
-  prove change.read_at(dna, message, version.lead) == if number == 1 { now } else { :met }
-  prove change.read_at(dna, message, version.lead + 3 * (number - 1)) == now
+  prove swap.read_at(dna, version.exons, version.lead) == if number == 1 { now } else { :met }
+  prove swap.read_at(dna, version.exons, version.lead + 3 * (number - 1)) == now
   prove if number <= before.size {
-    was != :stop and change.read_at(dna, message, version.lead + 3 * before.size) == :stop
+    was != :stop and swap.read_at(dna, version.exons, version.lead + 3 * before.size) == :stop
   }
 
   prove version.exons.read_before(version.to_chromosome(1)) == version.lead
   prove if 0 < after.size <= before.size {
-    change.read_at(dna, message, version.lead + 3 * after.size) == :stop
+    swap.read_at(dna, version.exons, version.lead + 3 * after.size) == :stop
   }
 
   prove if after.size < before.size {
@@ -113,7 +152,7 @@ pub proof fn changes_one_triplet(swap: Swap, dna: Dna, version: Version, coding:
 
   prove if after.size > before.size {
     after[before.size] != :stop
-      and change.read_at(dna, message, version.lead + 3 * before.size) != :stop
+      and swap.read_at(dna, version.exons, version.lead + 3 * before.size) != :stop
   }
 
   prove if after.size >= number { after[number - 1] == now and now != :stop }
@@ -143,16 +182,25 @@ spec fn Change.stops_early(self, dna: Dna, version: Version) -> Bool {
 }
 
 // A protein is cut short if there's none, or if it stops early without all of the usual one.
-pub proof fn means_cut_short(swap: Swap, dna: Dna, version: Version) {
+pub proof fn means_cut_short(change: Change, dna: Dna, version: Version) {
   require version.works_on(dna)
 
   spec before = version.protein(dna)
-  spec after = Change.swap(swap).protein(dna, version)
-  spec is_cut_short = Change.swap(swap).verdict(dna, version) == :cut_short
-  claim is_cut_short
-    == (after.is_empty()
-      or (Change.swap(swap).stops_early(dna, version) and not after.starts_with(before)))
-  claim if after.size < before.size { is_cut_short }
+  spec after = change.protein(dna, version)
+  claim (change.verdict(dna, version) == :cut_short)
+    == (after.is_empty() or (change.stops_early(dna, version) and not after.starts_with(before)))
+
+  runs_from_start_to_stop(version, dna)
+}
+
+// Unlike a deletion, a swap can't make a protein shorter without cutting it short.
+pub proof fn shorter_is_cut_short(swap: Swap, dna: Dna, version: Version) {
+  require version.works_on(dna)
+
+  spec change = Change.swap(swap)
+  claim if change.protein(dna, version).size < version.protein(dna).size {
+    change.verdict(dna, version) == :cut_short
+  }
 
   // A gap that stays in can only move the usual stop further from the start.
   (start, stop) = (version.to_chromosome(1), version.to_chromosome(version.coding_size - 2))
@@ -171,6 +219,6 @@ pub proof fn loss_is_cut_short(swap: Swap, dna: Dna, version: Version, lost: Int
   claim swap.quick_verdict(dna, version) == :cut_short
 
   // The card's verdict follows the rule, and the preview square has the same one.
-  means_cut_short(swap, dna, version)
+  means_cut_short(Change.swap(swap), dna, version)
   quick_verdict_agrees(swap, dna, version)
 }
