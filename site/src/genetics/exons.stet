@@ -129,6 +129,13 @@ pub proof fn keeps_order(exons: Exons, a: Int, b: Int) {
   }
 }
 
+// A letter of an exon is among those that are counted just if it's to the left of the edge.
+pub proof fn counts_one_side(exons: Exons, position: Int, edge: Int) {
+  claim if exons.has(position) {
+    (exons.count_left_of(position) < exons.count_left_of(edge)) == (position < edge)
+  }
+}
+
 // A gap that stays in moves just those letters of the message that are read after it.
 pub proof fn kept_gap_moves_the_rest(exons: Exons, index: Int, position: Int) {
   require 0 <= index < exons.spans.size - 1 and exons.has(position)

@@ -1,8 +1,10 @@
 // A version's message after a change: its joined pieces, less any letters that are deleted, and
 // with any that are inserted. Offsets count from 0 in the direction of reading.
-import ./bases { Base }
-import ./exons { Exons }
+import ./bases { Base, partner }
+import ./exons { Exons, counts_one_side }
 import ./indel { Indel, most_letters }
+
+part proofs/message
 
 // Where a letter of the message comes from. An inserted letter has no position, so it's known by
 // its index among those that are inserted.
@@ -20,6 +22,9 @@ pub type Message {
 pub fn Message.of(joined: Exons) -> Message { Message { joined } }
 
 pub fn Message.after(indel: Indel, usual: Exons) -> Message {
+  claim result.joined == indel.splice(usual)
+  claim result.inserted.is_empty() == not indel.joins(result.joined)
+
   joined = indel.splice(usual)
   (left, right) = (joined.count_left_of(indel.start), joined.count_left_of(indel.end))
   Message {

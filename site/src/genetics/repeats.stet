@@ -1,10 +1,14 @@
 // Where letters repeat, several deletions or insertions spell the same chromosome. This picks one
 // to stand for them all, so that they all get the same answer.
 import ./bases { Base }
+import ./change { Change, indel_is_harmless_outside }
 import ./chromosome { Chromosome, Gene }
 import ./dna { Dna }
 import ./indel { Indel }
 import ./span { chromosome_length }
+import ./version { Version }
+
+part proofs/repeats
 
 // The changed chromosome's forward strand, with its letters counted afresh from 1.
 fn spelled(dna: Dna, indel: Indel, count: Int) -> Base {
@@ -16,6 +20,10 @@ fn spelled(dna: Dna, indel: Indel, count: Int) -> Base {
 
 // It can move left for as long as the two chromosomes still end alike.
 fn leftmost_start(dna: Dna, indel: Indel) -> Int {
+  claim 1 <= result <= indel.start
+  claim every start in result..indel.start { ends_alike(dna, indel, start) }
+  claim result == 1 or not ends_alike(dna, indel, result - 1)
+
   var start: Int = indel.start
   while start > 1 and ends_alike(dna, indel, start - 1) { start -= 1 }
 
@@ -29,6 +37,11 @@ fn ends_alike(dna: Dna, indel: Indel, start: Int) -> Bool {
 
 // It can move right for as long as they still begin alike.
 fn rightmost_start(dna: Dna, indel: Indel) -> Int {
+  spec last = chromosome_length + 1 - (indel.end - indel.start)
+  claim indel.start <= result <= last
+  claim every start in indel.start..result { begins_alike(dna, indel, start) }
+  claim result == last or not begins_alike(dna, indel, result)
+
   limit = chromosome_length + 1 - (indel.end - indel.start)
   var start: Int = indel.start
   while start < limit and begins_alike(dna, indel, start) { start += 1 }
@@ -47,8 +60,13 @@ fn moved_to(dna: Dna, indel: Indel, start: Int) -> Indel {
 
 // All those that spell the same chromosome as this one, itself included, from left to right.
 fn all_alike(dna: Dna, indel: Indel) -> List<Indel> {
+  claim result.has(indel) and every other in result { spell_the_same(dna, indel, other) }
+
   first = leftmost_start(dna, indel)
-  List.filled_by(rightmost_start(dna, indel) - first + 1, i => moved_to(dna, indel, first + i))
+  count = rightmost_start(dna, indel) - first + 1
+  alike = List.filled_by(count, i => moved_to(dna, indel, first + i))
+  prove alike[indel.start - first] == indel
+  alike
 }
 
 // The gene that this touches, or that one which spells the same chromosome does.
@@ -66,6 +84,10 @@ pub fn settle(chromosome: Chromosome, asked: Indel) -> Indel {
 // The last, as the gene is read, that breaks nothing, or else the last of all.
 fn pick(gene: Gene, alike: [Indel]) -> Indel {
   require alike.size > 0
+  claim alike.has(result)
+
+  // Nobody is told that something broke, if the same chromosome can be spelled without that.
+  claim spares(gene, result) == any indel in alike { spares(gene, indel) }
 
   if gene.strand() == :forward {
     alike.last_where(indel => spares(gene, indel)) else alike[alike.size - 1]

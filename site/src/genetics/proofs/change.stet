@@ -48,6 +48,19 @@ pub proof fn is_harmless_elsewhere(swap: Swap, dna: Dna, version: Version) {
   prove Change.swap(swap).join(dna, Message.of(version.exons)) == dna.join(version.exons)
 }
 
+pub proof fn indel_is_harmless_outside(indel: Indel, dna: Dna, version: Version) {
+  require version.starts_on(dna) and not indel.touches(version.exons.extent())
+
+  spec change = Change.indel(indel)
+  claim change.protein(dna, version) == version.protein(dna)
+  claim change.verdict(dna, version) == :unchanged
+
+  message = change.message(dna, version)
+  prove indel.splice(version.exons) == version.exons
+  prove message.deleted == 0 and message.inserted.is_empty()
+  prove change.join(dna, message) == dna.join(version.exons)
+}
+
 // After a change in an exon, each amino acid still comes from its triplet's three letters, even if
 // the changed one is on the far side of a gap from the others.
 pub proof fn changed_triplet_is_read_as_one(swap: Swap, dna: Dna, version: Version, number: Int) {

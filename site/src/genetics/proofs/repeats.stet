@@ -1,0 +1,52 @@
+// Changes that spell the same chromosome get the same answer.
+part of repeats
+
+// The two changed chromosomes are as long as each other, and have the same letters throughout.
+spec fn spell_the_same(dna: Dna, a: Indel, b: Indel) -> Bool {
+  growth = a.letters.size - (a.end - a.start)
+  growth == b.letters.size - (b.end - b.start) and every count in 1..=chromosome_length + growth {
+    spelled(dna, a, count) == spelled(dna, b, count)
+  }
+}
+
+// A student is never shown a change that spells another chromosome than the one they asked for.
+pub proof fn settling_keeps_the_spelling(chromosome: Chromosome, asked: Indel) {
+  claim spell_the_same(chromosome.dna, asked, settle(chromosome, asked))
+}
+
+// None is overlooked, whichever of them the student asks for.
+proof fn finds_all_alike(dna: Dna, a: Indel, b: Indel) {
+  require spell_the_same(dna, a, b)
+  claim all_alike(dna, a) == all_alike(dna, b)
+
+  prove leftmost_start(dna, a) == leftmost_start(dna, b)
+  prove rightmost_start(dna, a) == rightmost_start(dna, b)
+}
+
+pub proof fn same_spelling_gives_same_answer(
+  chromosome: Chromosome,
+  a: Indel,
+  b: Indel,
+  index: Int,
+  version: Version,
+) {
+  require spell_the_same(chromosome.dna, a, b) and 0 <= index < chromosome.genes.size
+  require chromosome.genes[index].extent().start <= version.exons.extent().start
+  require version.exons.extent().end <= chromosome.genes[index].extent().end
+  require version.starts_on(chromosome.dna)
+
+  spec dna = chromosome.dna
+  spec first = Change.indel(settle(chromosome, a))
+  spec second = Change.indel(settle(chromosome, b))
+  claim first.protein(dna, version) == second.protein(dna, version)
+  claim first.verdict(dna, version) == second.verdict(dna, version)
+
+  // Either both settle on the same one, or neither comes near a gene.
+  finds_all_alike(dna, a, b)
+  if gene_touched(chromosome, a) is none {
+    indel_is_harmless_outside(a, dna, version)
+    indel_is_harmless_outside(b, dna, version)
+  } else {
+    prove settle(chromosome, a) == settle(chromosome, b)
+  }
+}
