@@ -52,6 +52,8 @@ pub fn Indel.breaks_signal(self, exons: Exons, index: Int) -> Bool {
   }
 
   gap = Span { start: exons.spans[index].end, end: exons.spans[index + 1].start }
+
+  // If a deletion takes any of a signal, that includes its first or its last letter in the gap.
   prove if @touches(gap) and not @is_insertion() {
     (@start < gap.start + 2 or gap.end - 2 < @end)
       == (exons.is_signal(index, max(@start, first)) or exons.is_signal(index, min(@end - 1, last)))
@@ -91,8 +93,6 @@ pub fn Indel.splice(self, usual: Exons) -> Exons {
 
   var joined = copy usual
   for gap in reverse 0..usual.spans.size - 1 {
-    invariant joined.strand == usual.strand and joined.extent() == usual.extent()
-    invariant joined.spans.size > gap
     invariant every i in 0..gap {
       joined.spans[i].end == usual.spans[i].end
         and joined.spans[i + 1].start == usual.spans[i + 1].start

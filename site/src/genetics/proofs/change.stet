@@ -202,8 +202,6 @@ pub proof fn means_cut_short(change: Change, dna: Dna, version: Version) {
   spec after = change.protein(dna, version)
   claim (change.verdict(dna, version) == :cut_short)
     == (after.is_empty() or (change.stops_early(dna, version) and not after.starts_with(before)))
-
-  runs_from_start_to_stop(version, dna)
 }
 
 // Unlike a deletion, a swap can't make a protein shorter without cutting it short.

@@ -17,7 +17,10 @@ pub proof fn lacks_just_the_deleted(indel: Indel, usual: Exons, position: Int) {
   claim Message.after(indel, usual).has(position)
     == (indel.splice(usual).has(position) and not indel.deletes(position))
 
+  // A letter's offset tells which side of the deletion's start it's on.
   counts_one_side(indel.splice(usual), position, indel.start)
+
+  // The same goes for its end.
   counts_one_side(indel.splice(usual), position, indel.end)
 }
 

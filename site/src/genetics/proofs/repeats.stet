@@ -41,12 +41,13 @@ pub proof fn same_spelling_gives_same_answer(
   claim first.protein(dna, version) == second.protein(dna, version)
   claim first.verdict(dna, version) == second.verdict(dna, version)
 
-  // Either both settle on the same one, or neither comes near a gene.
   finds_all_alike(dna, a, b)
   if gene_touched(chromosome, a) is none {
+    // Neither of them moves, but neither changes any protein.
     indel_is_harmless_outside(a, dna, version)
     indel_is_harmless_outside(b, dna, version)
   } else {
+    // Both pick from the same list, for the same gene.
     prove settle(chromosome, a) == settle(chromosome, b)
   }
 }
