@@ -126,34 +126,51 @@ view Exon(exon: Span, coding: Span) {
   }
 }
 
+type Fate = kept | new | unread
+
+// What a triplet's tiles show.
+data Face { number: Int, amino: Amino, fate: Fate, is_split: Bool }
+
+fn read_faces(report: Report) -> List<Face> {
+  List.filled_by(report.sources.size, i => Face {
+    number: i + 1,
+    amino: report.after.get(i) else Amino.stop,
+    fate: if report.sources[i].is_new() { :new } else { :kept },
+    is_split: report.is_split(i + 1),
+  })
+}
+
+fn unread_face(version: Version, number: Int) -> Face {
+  amino = version.amino(moth.dna, number)
+  Face { number, amino, fate: :unread, is_split: version.is_split(number) }
+}
+
+// The usual triplet of a letter that's still in the message, but isn't read.
+fn unread_on(version: Version, report: Report, position: Int) -> Int? {
+  if report.triplet_on(position) is not none or not report.message.has(position) { return none }
+  triplet_of(try version.to_coding(position))
+}
+
 // The triplets as they're now read, and then the usual ones that reading never reaches.
 view Triplets(version: Version, change: Change?) {
   live report = Report(moth.dna, version, change)
+  live faces = read_faces(@report)
 
   for tile in tiles(camera.letters, position => @report.triplet_on(position)) key tile.span.start {
-    <ReadTriplet report={@report} number={tile.number} place={across(camera.frame, tile.span)}/>
+    <Triplet face={@faces[tile.number - 1]} place={across(camera.frame, tile.span)}/>
   }
+  if change is none { return }
+  if indels.tray is some(tray) { <Raised report={@report} faces={@faces} tray={tray}/> }
 
-  if indels.tray is some(tray) { <Raised report={@report} tray={tray}/> }
+  unread = tiles(camera.letters, position => unread_on(version, @report, position))
 
-  unread = camera.letters.filter(
-    position => @report.message.has(position) and @report.triplet_on(position) is none
-  )
-
-  for tile in tiles(unread, position => version.to_coding(position).map(triplet_of))
-      key tile.span.start {
-    <Triplet
-      place={across(camera.frame, tile.span)}
-      number={tile.number}
-      amino={version.amino(moth.dna, tile.number)}
-      fate={:unread}
-      is_split={version.is_split(tile.number)}
-    />
+  for tile in unread key tile.span.start {
+    <Triplet face={unread_face(version, tile.number)} place={across(camera.frame, tile.span)}/>
   }
 }
 
 // The triplets of inserted letters are raised above the lane, in line with those letters.
-view Raised(report: Report, tray: Tray) {
+view Raised(report: Report, faces: [Face], tray: Tray) {
   message = report.message
   count = message.inserted.size
   found = tiles(List.filled_by(count, i => Position(i + 1)), column => {
@@ -164,25 +181,15 @@ view Raised(report: Report, tray: Tray) {
   if found.is_empty() { return }
   <g class="raised" transform="translate(0 {-shapes.raised_height})">
     for tile in found key tile.span.start {
-      <ReadTriplet report={report} number={tile.number} place={tray.across(tile.span)}/>
+      <Triplet face={faces[tile.number - 1]} place={tray.across(tile.span)}/>
     }
     <path d="M{tray.x} {box_top + box_height}v{shapes.raised_height}"/>
   </g>
 }
 
-view ReadTriplet(report: Report, number: Int, place: Across) {
-  <Triplet
-    place={place}
-    number={number}
-    amino={report.after.get(number - 1) else Amino.stop}
-    fate={if report.sources[number - 1].is_new() { :new } else { :kept }}
-    is_split={report.is_split(number)}
-  />
-}
+view Triplet(face: Face, place: Across) {
+  Face { number, amino, fate, is_split } = face
 
-type Fate = kept | new | unread
-
-view Triplet(place: Across, number: Int, amino: Amino, fate: Fate, is_split: Bool) {
   <g
     class="triplet"
     class.even={number % 2 == 0}
