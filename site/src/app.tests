@@ -80,7 +80,7 @@ test "zooming back in returns to the chosen letter" {
 }
 
 test "the page fits a phone" {
-  tab = open_tab("/?letter=1904362&to=g")
+  tab = open_tab("/?letter=1904362&{each("to=g", "del=30", "ins=gcagcagcagcagcagcagcagcagcagca")}")
   tab.resize(360, 740)
   for name in ["Change a letter", "Proteins", "Genes", "Genetic code"] {
     tab.click(name)
