@@ -1,8 +1,9 @@
 # Gene Track Browser
 
 A web page for genetics students. It shows chromosome 7 of the lantern moth, an invented animal:
-2,400,000 letters, with 111 genes running in both directions. Change one letter, and it says for
-each version of the gene whether the protein is **unchanged**, **altered** or **cut short**.
+2,400,000 letters, with 111 genes running in both directions. Swap a letter, or delete or insert a
+few, and it says for each version of the gene whether the protein is **unchanged**, **altered** or
+**cut short**.
 
 It's written in Stet and has no server. Stet's pages are experimental, and this one has been tried
 only in Chromium.
@@ -15,13 +16,13 @@ only in Chromium.
 ## Using it
 
 - Drag to move, and scroll or pinch to zoom from gene density down to single letters.
-- Click an exon to reach its letters, then choose a new letter. Or start from one of six examples.
-  The squares under the letters preview every possible change.
+- Click an exon to reach its letters, then choose a new letter, or delete or insert some. Or start
+  from one of eight examples. The squares under the letters preview every possible swap.
 - **Shrink gaps** squeezes the long gaps, while the ruler keeps true positions.
 - **Measure** lays a tape between two clicks. From afar, it catches on the ends of exons.
 - Search for a gene (`MOON5`, or a version's whole name such as `GLOW6.2`), a position, a range, or
   a coding position (`GLOW6.2 c.50`).
-- The address holds the view and the changed letter, so a link shares them. One with a letter and no
+- The address holds the view and the change, so a link shares them. One with a letter and no
   valid view opens on that letter, as a search for it does.
 - **Guide** explains the track and the verdicts, and lists the keys.
 
@@ -33,7 +34,22 @@ chromosome, and that the two strands pair A with T and C with G.
 
 **A triplet split between two exons is read as one.** It's proved that reading goes on to the very
 next letter of an exon, however long the gap, and that each amino acid comes from its triplet's
-three letters wherever they lie. That also holds after a letter of an exon is changed.
+three letters wherever they lie. That also holds after a letter of an exon is swapped.
+
+**Each amino acid comes from the next three letters of the changed message.** This is proved for
+every kind of change, on both strands. So is what that message holds after a deletion or an
+insertion: each letter of the exons and of the gaps with a broken signal that isn't deleted, once
+and in order, with any inserted letters that join it at their place. Which insertions join it is
+only tested.
+
+**Two deletions or insertions that spell the same chromosome give the same proteins and verdicts.**
+This is proved for any version that starts with ATG and lies within a gene, and it's tested that the
+moth's all do. It's also proved that the one which is used spells the same chromosome as the one
+that was asked for. That it's the last which breaks nothing is only tested, as is what breaks a
+start or a stop.
+
+**No change moves a position or a measured distance.** The ruler, the tape and the search are never
+given the change. That's tested, and not proved.
 
 **Shrinking the gaps never changes a measured distance.** A tape holds true positions. It's proved
 that:
@@ -57,25 +73,29 @@ limit. Then more letters come into view.
 one. It's proved that:
 
 - "Unchanged" means that the two are the same.
-- The new protein is empty just when its message has no ATG at the usual start. Otherwise it has
-  every triplet from there to the first stop, or to the end of the message.
-- The splice signals are just the two letters at each end of a gap. Changing one leaves that gap in
-  the message, and no other change leaves any.
+- The new protein is empty just when the usual start's A is gone or no longer begins ATG. Otherwise
+  it has every triplet from there to the first stop, or to the end of the message.
+- The splice signals are just the two letters at each end of a gap. Swapping or deleting either, or
+  inserting between them, leaves that gap in the message, and no other change leaves any.
 - "Cut short" means that there's no protein, or that reading meets a stop that begins earlier in the
   message than the usual stop, however long the protein is. The exception is a protein that still
   begins with the whole usual one. Every other difference is "altered".
-- So a protein is cut short if it's shorter, or if it stops early and has lost any amino acid.
-- A change is harmless if it's outside the version's exons and splice signals, or anywhere before
+- So after a swap, a protein is cut short if it's shorter, or if it stops early and has lost any
+  amino acid.
+- A swap is harmless if it's outside the version's exons and splice signals, or anywhere before
   its start or after its stop.
-- A change to a triplet alters no other amino acid. A lost start leaves no protein, a new stop ends
-  it there, a lost stop makes it longer, and any other change keeps its length.
+- A swap in a triplet alters no other amino acid. A lost start leaves no protein, a new stop ends
+  it there, a lost stop makes it longer, and any other swap keeps its length.
 - The verdict for a preview square is the worst that the full answer gives for any version.
 
 The last five are proved for a version that runs from an ATG to its first stop. That all 243 of
 the moth's versions do is tested. These are only tested too: the genetic code (against NCBI's table
 1), finding a letter's gene, turning a chosen letter into a change, the explanations, and which
 amino acids are shown as kept or new. A plain model that works on text checks the proteins of all
-111 genes, for every change to a start, a stop or the three letters on each side of an exon's edge.
+111 genes, for every swap in a start, a stop or the three letters on each side of an exon's edge.
+Another checks deletions and insertions, from the one that's used to the words on its cards. It
+tries them all over some small genes, around each start, stop and exon's edge of two of the moth's,
+and at random around those of the rest.
 
 The proofs are about calls that return, and it's proved that the two conversions and the making of a
 changed protein don't panic, short of running out of stack. Elsewhere, that a position or an index
@@ -106,18 +126,22 @@ a gesture, are tested and not proved.
   change is harmless, "Stop lost", "Frameshift" and "In frame". A changed protein's card then gives
   what's kept, what's new and the ending. A stop that begins on an inserted letter has no position.
 - Deleted letters are struck out on both strands. Inserted letters have no positions, so the ruler,
-  the tape, the search and coding positions all go by the usual chromosome.
+  the tape, the search, coding positions and the lengths of gaps all go by the usual chromosome.
+- Inserted letters hang below the strands, with their triplets raised above each lane, so the track
+  is taller while there are any. A click on the letters chooses nothing.
 
 ## Other rules and limits
 
-- There's one change at a time. Choosing another letter undoes it.
+- There's one change at a time. Choosing another letter undoes it, but choosing the same one or its
+  partner doesn't.
 - After any change, each lane of its gene gives the verdict, and has the triplets as they're now
-  read, through to where reading ends. New amino acids are blue. The usual triplets that reading
-  never reaches are faded.
+  read, through to where reading ends. New amino acids are blue, with a yellow outline if their
+  triplet is split. From afar, or in a shrunk gap, they're a blue bar. The usual triplets that
+  reading never reaches are faded, and so are all of them if the start is lost.
 - Proteins strikes out every usual amino acid that isn't kept. While there's a change, clicking an
   amino acid goes to it and chooses no letter, so the change stays.
-- If the GT or AG at the end of a gap is changed, the gap stays in the message. If the starting ATG
-  is changed, there's no protein.
+- If the GT or AG at the end of a gap is broken, the gap stays in the message. If a letter of the
+  starting ATG is swapped, there's no protein.
 - A change never makes a new start or a new splice signal, so a new ATG before the usual one leaves
   the protein unchanged. Real cells are less tidy.
 - A message with no stop is read to its end, and its protein is altered.
@@ -125,10 +149,10 @@ a gesture, are tested and not proved.
   AT and the G of the gap's GT still start a protein, at the usual A.
 - An amino acid is shown as kept if its triplet begins where one of the usual protein's does, and
   means the same. Any other is new, even if the two proteins happen to be spelled alike there.
-- When a broken splice signal or a lost stop changes a protein, its card counts the kept and the new
-  amino acids. It says whether reading ends at the usual stop, at another or with none. Another stop
-  is given by its first letter as it's read, and is "in the gap" if that letter is. If no protein is
-  begun, the card adds just that.
+- When a deletion, an insertion, a broken splice signal or a lost stop changes a protein, its card
+  counts the kept and the new amino acids. It says whether reading ends at the usual stop, at
+  another or with none. Another stop is given by its first letter as it's read, and is "in the gap"
+  if that letter is. If no protein is begun, the card says just that.
 - The dashed end of a cut-short protein's bar stands for the usual amino acids that aren't kept.
 - While the view is moving, a key or a zoom button skips to the end of the move and acts there. A
   click on the track is ignored during a flight.
@@ -154,4 +178,4 @@ panels/ has the tabs below it.
 It uses Stet's look, icons, gestures, data tables, tabs, combobox, dialog, toasts, tooltips and
 shortcuts. It leaves out extra/zoomable, which scales one picture both ways, since the track zooms
 along one axis and draws different things at each scale. It leaves out extra/panes too, since the
-track has a fixed height.
+track sets its own height.
