@@ -156,11 +156,12 @@ view Triplets(version: Version, change: Change?) {
   live report = Report(moth.dna, version, change)
   live faces = read_faces(@report)
 
+  // This comes first, so that its line goes behind the label of a triplet that it falls within.
+  if indels.tray is some(tray) { <Raised report={@report} faces={@faces} tray={tray}/> }
   for tile in tiles(camera.letters, position => @report.triplet_on(position)) key tile.span.start {
     <Triplet face={@faces[tile.number - 1]} place={across(camera.frame, tile.span)}/>
   }
   if change is none { return }
-  if indels.tray is some(tray) { <Raised report={@report} faces={@faces} tray={tray}/> }
 
   unread = tiles(camera.letters, position => unread_on(version, @report, position))
 
@@ -183,7 +184,7 @@ view Raised(report: Report, faces: [Face], tray: Tray) {
     for tile in found key tile.span.start {
       <Triplet face={faces[tile.number - 1]} place={tray.across(tile.span)}/>
     }
-    <path d="M{tray.x} {box_top + box_height}v{shapes.raised_height}"/>
+    <path d="M{tray.x} {box_top + box_height}v{shapes.raised_height + 4.0}"/>
   </g>
 }
 
