@@ -5,7 +5,7 @@ import ./change { Change, indel_is_harmless_outside }
 import ./chromosome { Chromosome, Gene }
 import ./dna { Dna }
 import ./indel { Indel }
-import ./span { chromosome_length }
+import ./span { Position, chromosome_length }
 import ./version { Version }
 
 part proofs/repeats

@@ -39,6 +39,21 @@ pub proof fn swap_is_read_in_place(swap: Swap, dna: Dna, version: Version) {
   }
 }
 
+// After a deletion or an insertion, each letter that's read is the one at its spot, in the message
+// that proofs/message.stet describes.
+pub proof fn indel_is_read_by_spots(indel: Indel, dna: Dna, version: Version, offset: Int) {
+  require 0 <= offset < Message.after(indel, version.exons).size()
+
+  spec message = Message.after(indel, version.exons)
+  spec letter = Change.indel(indel).letter_in(dna, message, offset)
+  claim Change.indel(indel).message(dna, version) == message
+  claim if message.spot(offset) is :usual(position) {
+    letter == dna.letter(version.strand(), position)
+  }
+
+  claim if message.spot(offset) is :inserted(index) { letter == message.inserted[index] }
+}
+
 // A change is never blamed for a protein that it has nothing to do with.
 pub proof fn is_harmless_elsewhere(swap: Swap, dna: Dna, version: Version) {
   require version.starts_on(dna) and not version.exons.has(swap.position)

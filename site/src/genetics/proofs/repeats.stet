@@ -1,6 +1,19 @@
 // Changes that spell the same chromosome get the same answer.
 part of repeats
 
+// The claims below rest on `spelled`, so this pins it down. Letters before the change stay put, the
+// inserted ones come next, and the rest close up or make room.
+pub proof fn spells_the_change(dna: Dna, indel: Indel, position: Position) {
+  spec growth = indel.letters.size - (indel.end - indel.start)
+  spec usual = dna.letter(:forward, position)
+  claim if position < indel.start { spelled(dna, indel, position) == usual }
+  claim every i in 0..indel.letters.size {
+    spelled(dna, indel, indel.start + i) == indel.letters[i]
+  }
+
+  claim if position >= indel.end { spelled(dna, indel, position + growth) == usual }
+}
+
 // The two changed chromosomes are as long as each other, and have the same letters throughout.
 spec fn spell_the_same(dna: Dna, a: Indel, b: Indel) -> Bool {
   growth = a.letters.size - (a.end - a.start)
