@@ -20,8 +20,8 @@ only in Chromium.
   from one of eight examples. The squares under the letters preview every possible swap.
 - **Shrink gaps** squeezes the long gaps, while the ruler keeps true positions.
 - **Measure** lays a tape between two clicks. From afar, it catches on the ends of exons.
-- Search for a gene (`MOON5`, or a version's whole name such as `GLOW6.2`), a position, a range, or
-  a coding position (`GLOW6.2 c.50`).
+- Search for a gene (`MOON5`, or a version's whole name such as `GLOW6.2`), a position, a range, a
+  coding position (`GLOW6.2 c.50`), or a change's name (`GLOW6.1 c.229C>T`), which makes the change.
 - The address holds the view and the change, so a link shares them. One with a letter and no
   valid view opens on that letter, as a search for it does.
 - **Guide** explains the track and the verdicts, and lists the keys.
@@ -130,6 +130,28 @@ a gesture, are tested and not proved.
 - Inserted letters hang below the strands, with their triplets raised above each lane, so the track
   is taller while there are any. A click on the letters chooses nothing.
 
+## Names of changes
+
+- A card names the change that's drawn, which in a repeat may not be the one asked for. It uses its
+  version's coding positions, and capital letters as the gene reads them.
+- There are only four forms: `c.229C>T`, `c.229del`, `c.229_231del` and `c.228_229insGCA`. There's
+  no `dup`, `delins` or `inv`, and no number for a letter in a gap, before the start or after the
+  stop. So letters that repeat their neighbors are named with `ins`, and a change that fits no form
+  has no name.
+- A deletion has a name only if all its letters are coding letters of one exon. So `c.320_321del`
+  finds nothing if a gap lies between those two.
+- An insertion has a name only if it comes just after a coding letter, other than the stop's last.
+  After an exon's last letter, the second number is the next exon's first. Letters inserted just
+  before an exon have no name, since the same one would stand for two different changes.
+- A name can be searched for after a version, after a gene, or alone for the gene nearest the middle
+  of the view, in either case. Before a name or a coding position, a colon may replace the space.
+- The list offers each version that the name fits. Picking one goes to the name's first letter,
+  chooses it on the gene's strand, and makes the change in place of any earlier one. A plain coding
+  position only chooses its letter.
+- A name finds nothing if its usual letter is wrong or is swapped for itself, if its second number
+  isn't above the first (by exactly one, for an insertion), if a number is 0 or past the stop, or if
+  it has over 30 letters. The change made before then stays.
+
 ## Other rules and limits
 
 - There's one change at a time. Choosing another letter undoes it, but choosing the same one or its
@@ -137,7 +159,8 @@ a gesture, are tested and not proved.
 - After any change, each lane of its gene gives the verdict, and has the triplets as they're now
   read, through to where reading ends. New amino acids are blue, with a yellow outline if their
   triplet is split. From afar, or in a shrunk gap, they're a blue bar. The usual triplets that
-  reading never reaches are faded, and so are all of them if the start is lost.
+  reading never reaches are faded, and so are all of them if the start is lost. From afar, the tall
+  part of the exons is faded in the same way, from where reading ends to the usual stop.
 - Proteins strikes out every usual amino acid that isn't kept. While there's a change, clicking an
   amino acid goes to it and chooses no letter, so the change stays.
 - If the GT or AG at the end of a gap is broken, the gap stays in the message. If a letter of the
