@@ -45,3 +45,11 @@ pub fn insert_letters(tab: BrowserTab, letters: Str) {
   tab.type("Or insert these letters after it", letters)
   click(tab, "Insert")
 }
+
+// A card that gives no name has an empty one here.
+pub fn names_on_cards(tab: BrowserTab) -> List<Text> {
+  List.filled_by(
+    tab.count(css(".outcome")),
+    i => text_of(tab, ".outcome:nth-child({i + 1}) .change-name"),
+  )
+}

@@ -78,7 +78,7 @@ test "a card shows a split start that's lost beyond its gap" {
   tab = open_tab("/?letter=1947245&to=a")
   expect text_of(tab, ".verdict") == "Altered | Cut short"
   expect tab.texts(css(".outcome:nth-child(2) > *"))[1..] == [
-    "Exon 3 · c.3 · triplet 1",
+    "Exon 3 · c.3 · triplet 1 c.3G>A",
     "AT⋯G Met → AT⋯A Ile",
     "Read as one across a gap of 2,195 letters.",
     "Start lost: without ATG, the protein isn't begun.",
@@ -90,7 +90,7 @@ test "a card shows a split stop that's lost, and one that its broken gap spells 
   tab = open_tab("/?letter=129874&to=c")
   expect text_of(tab, ".verdict") == "Unchanged | Unchanged | Altered"
   expect tab.texts(css(".outcome:nth-child(3) > *"))[1..] == [
-    "Exon 5 · c.326 · triplet 109",
+    "Exon 5 · c.326 · triplet 109 c.326A>C",
     "T⋯AA Stop → T⋯CA Ser",
     "Read as one across a gap of 2,526 letters.",
     "Stop lost: reading runs on past the usual end. "

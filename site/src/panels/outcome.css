@@ -16,7 +16,9 @@ h3 { margin: 0; color: var(--tone); font: 600 1rem var(--font-sans); }
 p { margin: 0; }
 footer { display: flex; align-items: center; gap: 10px; margin-top: auto; }
 
-.place, .bridge, .length { font-size: 0.8rem; }
+.where { display: flex; flex-wrap: wrap; align-items: baseline; justify-content: space-between; column-gap: 10px; }
+.change-name { font-weight: 600; overflow-wrap: anywhere; }
+.place, .change-name, .bridge, .length { font-size: 0.8rem; }
 .triplets { display: flex; flex-wrap: wrap; align-items: center; gap: 4px 8px; }
 .spelling { font-weight: 600; white-space: nowrap; }
 

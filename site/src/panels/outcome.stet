@@ -3,6 +3,7 @@ import ../genetics/bases { Base }
 import ../genetics/chromosome { Gene }
 import ../genetics/code { amino_at }
 import ../genetics/invent { moth }
+import ../genetics/naming { name_of }
 import ../genetics/report { Report, describe_place, explain, telling_letter }
 import ../genetics/version { Version, triplet_of }
 import ../state/choice
@@ -20,7 +21,12 @@ pub view Outcome(gene: Gene, version: Version, chosen: Int) {
       <h3>{version.name}</h3>
       if choice.change is not none { <strong class="verdict">{@report.verdict.label}</strong> }
     </header>
-    <p class="place muted">{describe_place(gene, version, position)}</p>
+    <div class="where">
+      <p class="place muted">{describe_place(gene, version, position)}</p>
+      if choice.change is some(change) and name_of(moth.dna, version, change) is some(name) {
+        <p class="change-name spelled">{name.label()}</p>
+      }
+    </div>
     if choice.indel is none and version.to_coding(position) is some(coding) {
       <Triplets version={version} number={triplet_of(coding)} chosen={position}/>
     }
