@@ -6,13 +6,17 @@ import ./layout/frame { Stretch }
 import ./state/camera
 import ./state/choice
 
-const advice =
-  "Try a gene, a position from 1 to 2,400,000, or a coding position such as GLOW6 c.50."
+const advice = "Try a gene, a position from 1 to 2,400,000, a coding position such as GLOW6 c.50, "
+  + "or a change such as GLOW6 c.229C>T."
 
 fn go_to(destination: Destination) {
   match destination {
     :gene(name) => camera.show_gene(moth.gene_named(name))
     :letter(position) => choice.visit(position)
+    :change(position, request) => {
+      choice.visit(position)
+      choice.ask_for(request) catch _ { panic("a name that fits lies within its gene") }
+    }
     :range(span) => camera.fly_to(Stretch.of(span))
   }
 

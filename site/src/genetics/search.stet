@@ -1,13 +1,18 @@
 // Works out where someone wants to go from what they type.
 import ./chromosome { Chromosome }
+import ./dna { Dna }
+import ./naming { Name }
+import ./request { Request }
 import ./span { Position, Span, read_position }
+import ./version { Version }
 
-pub type Destination = gene(Text) | letter(Position) | range(Span)
+pub type Destination = gene(Text) | letter(Position) | range(Span) | change(Position, Request)
 
 pub data Found { title: Text, detail: Text, destination: Destination }
 
-// The query may be a position, a range, a gene's name or job, a version's whole name, or a coding
-// position such as "GLOW6.2 c.50". With no name, a coding position is in the gene called `nearby`.
+// The query may be a position, a range, a gene's name or job, a version's whole name, a coding
+// position such as "GLOW6.2 c.50", or a change's name such as "GLOW6:c.229del". With no gene or
+// version before them, the last two are in the gene called `nearby`.
 pub fn search(chromosome: Chromosome, query: Str, nearby: Str) -> List<Found> {
   if read_position(query) is some(position) {
     detail = chromosome.gene_at(position)?.name else "Between genes"
@@ -22,10 +27,21 @@ pub fn search(chromosome: Chromosome, query: Str, nearby: Str) -> List<Found> {
 
   wanted = query.trim().upper_ascii()
   if wanted.is_empty() { return [] }
-  (name, number) = wanted.cut_text("C.")
-  digits = number else return find_genes(chromosome, wanted)
-  coding = digits.trim().parse_digits(10) else return []
-  find_coding(chromosome, if name.is_blank() { nearby } else { name.trim() }, coding)
+  (before, after) = wanted.cut_text("C.")
+  rest = (after else return find_genes(chromosome, wanted)).trim()
+  owner = if before.is_blank() {
+    nearby
+  } else {
+    (before.trim().strip_suffix(":") else before).trim()
+  }
+
+  versions = versions_called(chromosome, owner)
+  if rest.parse_digits(10) is some(coding) {
+    return versions.filter_map(version => find_coding(chromosome.dna, version, coding))
+  }
+
+  name = Name.read(rest) else return []
+  versions.filter_map(version => find_change(chromosome.dna, version, name))
 }
 
 fn find_genes(chromosome: Chromosome, wanted: Str) -> List<Found> {
@@ -40,21 +56,33 @@ fn find_genes(chromosome: Chromosome, wanted: Str) -> List<Found> {
   found.sorted_by(gene => not gene.title.starts_with(wanted))
 }
 
-fn find_coding(chromosome: Chromosome, name: Str, coding: Int) -> List<Found> {
-  var found = List<Found>()
-  for gene in chromosome.genes {
-    for version in gene.versions {
-      if (name == gene.name or name == version.name) and 1 <= coding <= version.coding_size {
-        position = version.to_chromosome(coding)
-        base = chromosome.dna.letter(version.strand(), position)
-        found.push(Found {
-          title: "{version.name} c.{coding}",
-          detail: "{base.letter} at {position.with_commas()}",
-          destination: :letter(position),
-        })
-      }
-    }
-  }
+// The name may be a gene's or a version's.
+fn versions_called(chromosome: Chromosome, name: Str) -> List<Version> {
+  chromosome.genes.flat_map(gene => {
+    gene.versions.filter(version => name == gene.name or name == version.name)
+  })
+}
 
-  found
+fn find_coding(dna: Dna, version: Version, coding: Int) -> Found? {
+  if not (1 <= coding <= version.coding_size) { return none }
+  position = version.to_chromosome(coding)
+  Found {
+    title: "{version.name} c.{coding}",
+    detail: describe_letter(dna, version, position),
+    destination: :letter(position),
+  }
+}
+
+fn find_change(dna: Dna, version: Version, name: Name) -> Found? {
+  if not name.fits(dna, version) { return none }
+  position = version.to_chromosome(name.first())
+  Found {
+    title: "{version.name} {name.label()}",
+    detail: describe_letter(dna, version, position),
+    destination: :change(position, name.request()),
+  }
+}
+
+fn describe_letter(dna: Dna, version: Version, position: Int) -> Text {
+  "{dna.letter(version.strand(), position).letter} at {position.with_commas()}"
 }
