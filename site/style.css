@@ -40,6 +40,8 @@ html, body { background: var(--paper); }
 
 .finder { flex: 1 1 12rem; max-width: 19rem; }
 .finder input { width: 100%; }
+.finder [role="option"] { flex-wrap: wrap; row-gap: 0; padding-block: 4px; }
+.finder [role="option"] b { white-space: normal; overflow-wrap: anywhere; }
 
 .bench { --background: var(--paper); padding: 4px var(--gutter) 16px; }
 .bench [role="tabpanel"] { margin: 0; padding-top: 14px; }

@@ -118,3 +118,19 @@ test "a name that doesn't fit gets advice, and the earlier change stays" {
   wait(1s)
   expect tab.address().ends_with("&letter=1845043&strand=forward&del=3")
 }
+
+test "the fields show a change that's made by its name" {
+  tab = open_tab("/?letter=1845043&del=1")
+  go(tab, "GLOW6.1 c.229_231del")
+  expect tab.value("Or delete this many, starting here") == "3"
+  go(tab, "GLOW6.1 c.228_229insGCA")
+  expect tab.value("Or insert these letters after it") == "GCA"
+}
+
+test "the list shows all of the longest name on a phone" {
+  tab = open_tab("/")
+  tab.resize(320, 700)
+  tab.type("Go to", "GLOW6.1 c.228_229ins{"GCA".repeat(10)}")
+  title = tab.bounding_box(css("[role=option] b"))
+  expect title.x + title.width <= 320.0 and not tab.overflows_horizontally(role(:option))
+}

@@ -17,6 +17,17 @@ pub view IndelForm(letter: Letter) {
     @refusal = none
   }
 
+  // A change that's made by its name doesn't come through these fields.
+  task follow_request {
+    restart on letter.request
+
+    match letter.request {
+      :swap(_) => {}
+      :delete(asked) => @count = "{asked}"
+      :insert(asked) => @letters = spell(asked)
+    }
+  }
+
   fn delete() {
     @refusal = none
     choice.ask_for(read_deletion(@count)) catch refused { @refusal = refused }
