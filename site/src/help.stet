@@ -64,6 +64,14 @@ view Glossary() {
     "as the gene is read, that breaks no splice signal, start or stop, or else the last of all."
   </p>
   <p>
+    <b>"Names. "</b>
+    "A change is named by a version's coding positions, with its letters as the gene reads them. "
+    "So c.229C>T swaps the usual C at c.229 for a T, c.229del deletes that letter, c.229_231del "
+    "deletes three from there, and c.228_229insGCA inserts GCA after c.228. Each card names the "
+    "change that's drawn, if one of these forms fits. To make a change, search for its name, as in "
+    "GLOW6.1 c.229C>T or GLOW6.1:c.229del."
+  </p>
+  <p>
     <b>"Cut short or altered. "</b>
     "A protein is cut short if reading meets a stop earlier in the message than the usual stop, "
     "however long the protein is, unless it still begins with the whole usual protein. "

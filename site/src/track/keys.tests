@@ -92,6 +92,7 @@ test "the guide lists the keys, and says what its terms mean" {
   expect tab.has_text(role(:dialog), "Next gene")
   expect tab.has_text(role(:dialog), "cut short if reading meets a stop earlier in the message")
   expect tab.has_text(role(:dialog), "Frameshift.") and tab.has_text(role(:dialog), "In frame.")
+  expect tab.has_text(role(:dialog), "c.228_229insGCA inserts GCA after c.228")
   tab.click("Close")
   expect tab.count(role(:dialog)) == 0
 }
