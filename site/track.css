@@ -55,6 +55,7 @@
   .retained { fill: var(--lantern); opacity: 0.6; }
   .coding { fill: var(--tone); }
   .coding.tiled { fill: var(--sheet); }
+  .fade { fill: var(--sheet); opacity: 0.7; }
   .new-run { fill: var(--new); }
 }
 

@@ -8,6 +8,7 @@ import ./invent { moth }
 import ./repeats { settle }
 import ./report { Report, explain }
 import ./request { Count, Insert, Request }
+import ./span { Span }
 
 // The text goes on for this many letters on each side of the gene.
 const margin = 120
@@ -210,6 +211,7 @@ fn check(chromosome: Chromosome, gene: Gene, model: Model, asked: Edit) {
     if joined.gap_size is some(size) { expect said.contains(" {size.with_commas()} letters stay") }
 
     check_picture(model, model.plans[i], made, joined, report)
+    check_fading(model, model.plans[i], joined, card.protein, report.unread_part(version))
   }
 }
 
@@ -233,6 +235,20 @@ fn check_picture(model: Model, plan: Plan, made: Edit, joined: Joined, report: R
 
   (from, until) = report.new_part()
   expect report.sources[from..until].all(source => source.is_new())
+}
+
+// From afar, the coding letters that are faded are those beyond the last letter that's read.
+fn check_fading(model: Model, plan: Plan, joined: Joined, protein: Str, faded: Span?) {
+  var last_read = -1
+  if protein != "" {
+    start = joined.indexes.find(plan.coding[0]) else panic("the protein begins there")
+    count = min(protein.size + 1, (joined.text.size - start) / 3)
+    last_read = joined.indexes[..start + 3 * count].filter_map(index => index).last() else -1
+  }
+
+  unread = plan.coding.filter(index => index > last_read)
+  expect faded == unread.first()
+    .map(first => Span.between(model.position(first), model.position(plan.stop()[2])))
 }
 
 // Tries deletions and insertions that begin at each index from `from` up to `to`.

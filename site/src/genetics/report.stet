@@ -6,7 +6,7 @@ import ./dna { Dna }
 import ./exons { Exons }
 import ./indel { Indel }
 import ./message { Message, Spot }
-import ./span { Position }
+import ./span { Position, Span }
 import ./version { Role, Version, triplet_of }
 
 // Where a triplet that's read begins. It has a number if one of the usual protein's triplets begins
@@ -101,6 +101,20 @@ pub fn Report.new_letters(self) -> List<Position> {
   }
 
   found.sorted()
+}
+
+// From the first usual coding letter that reading never reaches to the end of the usual stop. A
+// deleted letter counts as lying where it was.
+pub fn Report.unread_part(self, version: Version) -> Span? {
+  end = @lead + 3 * @sources.size
+  for coding in 1..=version.coding_size {
+    position = version.to_chromosome(coding)
+    if @message.place_of(position) >= end {
+      return Span.between(position, version.to_chromosome(version.coding_size))
+    }
+  }
+
+  none
 }
 
 pub fn Report.length(self) -> Text {

@@ -42,6 +42,7 @@ view Lane(version: Version) {
 
 view Pieces(version: Version, report: Report?) {
   live new_runs = tiles(report?.new_letters() else [], _ => 0)
+  live unread = report?.unread_part(version)
 
   for index, gap in version.exons.gaps() key index {
     if not gap.overlaps(camera.visible) { continue }
@@ -49,7 +50,9 @@ view Pieces(version: Version, report: Report?) {
     <Gap gap={gap} step={F64(version.strand().step)} stays_in={stays_in}/>
   }
   for exon in version.exons.spans key exon.start {
-    if exon.overlaps(camera.visible) { <Exon exon={exon} coding={version.coding_extent()}/> }
+    if exon.overlaps(camera.visible) {
+      <Exon exon={exon} coding={version.coding_extent()} unread={@unread}/>
+    }
   }
 
   // These show how far the new reading goes from afar, or in a gap that's shrunk.
@@ -111,8 +114,9 @@ view Gap(gap: Span, step: F64, stays_in: Bool) {
   </g>
 }
 
-// The part that codes for the protein is taller. Close up, its triplets take its place.
-view Exon(exon: Span, coding: Span) {
+// The part that codes for the protein is taller, and is faded where reading never reaches it. Close
+// up, its triplets take its place.
+view Exon(exon: Span, coding: Span, unread: Span?) {
   <Bar class="exon" place={across(camera.frame, exon)} top={line_y - 5.0} tall={10.0}/>
   if exon.within(coding) is some(part) {
     <Bar
@@ -123,6 +127,9 @@ view Exon(exon: Span, coding: Span) {
       tall={box_height}
       rx="2"
     />
+  }
+  if camera.letters.is_empty() and unread?.within(exon) is some(part) {
+    <Bar class="fade" place={across(camera.frame, part)} top={box_top} tall={box_height} rx="2"/>
   }
 }
 

@@ -1,4 +1,4 @@
-import test_tabs { BrowserTab, css, open_tab }
+import test_tabs { BrowserTab, css, open_tab, wait }
 import ../helpers { click, extent_of, text_of }
 
 with test_tabs
@@ -115,4 +115,41 @@ test "only the changed gene's lanes give a verdict, and they still do on a phone
   tab.resize(320, 700)
   tab.visit("/?letter=1951081&to=a")
   expect text_of(tab, ".lane .name") == "SIP8.1 · Cut short | SIP8.2 · Cut short"
+}
+
+// The left and right edges of some of a lane's boxes, from left to right.
+fn edges(tab: BrowserTab, lane: Int, kind: Str) -> List<List<F64>> {
+  boxes = ":nth-child({lane} of .lane) {kind}"
+  List.filled_by(tab.count(css(boxes)), i => {
+    box = css(":nth-child({lane} of .lane) :nth-child({i + 1} of {kind})")
+    x = tab.attribute(box, "x")?.to_float() else panic("that isn't a box")
+    width = tab.attribute(box, "width")?.to_float() else panic("that isn't a box")
+    [x.round(), (x + width).round()]
+  })
+}
+
+test "from afar, a lane is faded from the end of its blue bar to its usual stop" {
+  tab = open_tab("/?view=1842500-1851000&gaps=shrunk&letter=1845043&del=1")
+  wait(1s)
+  (coding, blue) = (edges(tab, 1, ".coding"), edges(tab, 1, ".new-run"))
+  expect edges(tab, 1, ".fade")
+    == [[blue[blue.size - 1][1], coding[3][1]], coding[4], coding[5], coding[6]]
+  expect edges(tab, 2, ".fade").is_empty()
+}
+
+test "a reverse gene fades toward the left, and all of it does if its start is lost" {
+  // There's one pixel to a letter, and the new stop ends at 1,902,687.
+  tab = open_tab("/?view=1902601-1903880&letter=1904362&ins=c")
+  expect edges(tab, 1, ".fade") == [[edges(tab, 1, ".coding")[0][0], 86.0]]
+  tab.visit("/?view=1900501-1908000&letter=1907415&{each("to=c", "del=30")}")
+  expect edges(tab, 1, ".fade").size == 5 and edges(tab, 1, ".fade") == edges(tab, 1, ".coding")
+}
+
+test "nothing is faded from afar if reading reaches the usual stop, or twice up close" {
+  tab = open_tab(
+    "/?view=1842500-1851000&letter={each("1845043", "1845043&del=30", "1850653&del=3")}"
+  )
+  expect edges(tab, 1, ".coding").size == 7 and edges(tab, 1, ".fade").is_empty()
+  tab.visit("/?view=1845269-1845332&letter=1845043&del=1")
+  expect tab.count(css(".unread")) > 0 and tab.count(css(".fade")) == 0
 }
