@@ -1,7 +1,7 @@
 // Exons are joined into a message. This converts between a position on the chromosome and an offset
 // in that message, which counts from 0 in the direction of reading.
 import ./bases { Strand }
-import ./span { Span, are_in_order, chromosome_length }
+import ./span { Position, Span, are_in_order, chromosome_length }
 
 pub type Exons {
   pub readonly strand: Strand,
@@ -133,6 +133,23 @@ pub proof fn keeps_order(exons: Exons, a: Int, b: Int) {
 pub proof fn counts_one_side(exons: Exons, position: Int, edge: Int) {
   claim if exons.has(position) {
     (exons.count_left_of(position) < exons.count_left_of(edge)) == (position < edge)
+  }
+}
+
+// A step to the right counts one more letter just if it passes a letter of an exon.
+pub proof fn counts_each_letter(exons: Exons, position: Position) {
+  claim exons.count_left_of(position + 1)
+    == exons.count_left_of(position) + if exons.has(position) { 1 } else { 0 }
+}
+
+// So two letters are never further apart in the message than on the chromosome.
+pub proof fn joining_never_stretches(exons: Exons, left: Position, right: Position) {
+  require left <= right
+  claim 0 <= exons.count_left_of(right) - exons.count_left_of(left) <= right - left
+
+  if left < right {
+    joining_never_stretches(exons, left, right - 1)
+    counts_each_letter(exons, right - 1)
   }
 }
 

@@ -3,10 +3,13 @@
 import ./bases { Base, spell }
 import ./change { Change }
 import ./dna { Dna }
+import ./exons { counts_each_letter, joining_never_stretches, keeps_order }
 import ./indel { Indel }
 import ./request { Count, Insert, Request, read_insertion }
 import ./span { chromosome_length }
-import ./version { Version }
+import ./version { Version, chromosome_round_trips }
+
+part proofs/naming
 
 pub type Coding = Int where 1 <= it <= chromosome_length
 

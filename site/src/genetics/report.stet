@@ -3,7 +3,7 @@ import ./change { Change, Swap, Verdict, compare }
 import ./chromosome { Gene }
 import ./code { Amino }
 import ./dna { Dna }
-import ./exons { Exons }
+import ./exons { Exons, keeps_order }
 import ./indel { Indel }
 import ./message { Message, Spot }
 import ./span { Position, Span }
@@ -22,7 +22,7 @@ pub data Report {
   verdict: Verdict,
   sources: List<Source>,
   message: Message,
-  lead: Int,  // The number of letters in the message before the start.
+  lead: Size,  // The number of letters in the message before the start.
 }
 
 pub fn Report.new(dna: Dna, version: Version, change: Change?) -> Report {
@@ -30,6 +30,7 @@ pub fn Report.new(dna: Dna, version: Version, change: Change?) -> Report {
   claim result.after
     == if change is some(made) { made.protein(dna, version) } else { result.before }
   claim result.verdict == if change is some(made) { made.verdict(dna, version) } else { :unchanged }
+  claim never panics except ["deep recursion"]
 
   before = version.protein(dna)
   after = change?.protein(dna, version) else before
@@ -106,6 +107,22 @@ pub fn Report.new_letters(self) -> List<Position> {
 // From the first usual coding letter that reading never reaches to the end of the usual stop. A
 // deleted letter counts as lying where it was.
 pub fn Report.unread_part(self, version: Version) -> Span? {
+  require every coding in 1..=version.coding_size {
+    @message.joined.has(version.to_chromosome(coding))
+  }
+
+  claim never panics except ["deep recursion"]
+  claim if result is some(faded) {
+    first = if version.strand() == :forward { faded.start } else { faded.last() }
+    version.exons.has(first) and @message.place_of(first) >= @lead + 3 * @sources.size
+  }
+
+  claim every coding in 1..=version.coding_size {
+    position = version.to_chromosome(coding)
+    (result is some(faded) and faded.has(position))
+      or @message.place_of(position) < @lead + 3 * @sources.size
+  }
+
   end = @lead + 3 * @sources.size
   for coding in 1..=version.coding_size {
     position = version.to_chromosome(coding)
@@ -115,6 +132,29 @@ pub fn Report.unread_part(self, version: Version) -> Span? {
   }
 
   none
+}
+
+// From afar, a coding letter that's still in the message is faded just if it isn't read.
+pub proof fn fades_just_the_unread(dna: Dna, version: Version, change: Change, coding: Int) {
+  require 1 <= coding <= version.coding_size
+
+  spec report = Report(dna, version, change)
+  spec position = version.to_chromosome(coding)
+  claim if report.message.has(position) {
+    (report.unread_part(version) is some(faded) and faded.has(position))
+      == (report.triplet_on(position) is none)
+  }
+
+  // The changed message has the start, this letter and the first that's faded in their usual order.
+  keeps_order(version.exons, position, version.to_chromosome(1))
+  keeps_order(report.message.joined, position, version.to_chromosome(1))
+  prove report.lead == report.message.place_of(version.to_chromosome(1))
+  prove report.lead <= report.message.place_of(position)
+  if report.unread_part(version) is some(faded) {
+    spec first = if version.strand() == :forward { faded.start } else { faded.last() }
+    keeps_order(report.message.joined, first, position)
+    keeps_order(report.message.joined, position, first)
+  }
 }
 
 pub fn Report.length(self) -> Text {

@@ -36,6 +36,13 @@ proof fn finds_all_alike(dna: Dna, a: Indel, b: Indel) {
   prove rightmost_start(dna, a) == rightmost_start(dna, b)
 }
 
+// Asking for the change that's drawn, as a search for a card's name does, draws that same one.
+pub proof fn settled_stays_put(chromosome: Chromosome, asked: Indel) {
+  claim settle(chromosome, settle(chromosome, asked)) == settle(chromosome, asked)
+
+  finds_all_alike(chromosome.dna, asked, settle(chromosome, asked))
+}
+
 pub proof fn same_spelling_gives_same_answer(
   chromosome: Chromosome,
   a: Indel,
