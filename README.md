@@ -48,6 +48,17 @@ moth's all do. It's also proved that the one which is used spells the same chrom
 that was asked for. That it's the last which breaks nothing is only tested, as is what breaks a
 start or a stop.
 
+**A change made by its name is the one that's made by hand.** It's proved, on both strands, that a
+card's name fits its version and stands for the very change that's drawn, and that asking for that
+change draws it again, even in a repeat. It's also proved that every name which fits makes a change
+with that same name, and that a deletion by name takes just the coding letters that it numbers.
+Which changes get a name and which names fit, writing and reading a name's text, what picking one
+does to the page, and that a reload keeps it are only tested.
+
+**From afar, a coding letter that's still in the message is faded just if it isn't read.** That's
+proved of the stretch that a lane is given to fade, for every kind of change. Drawing it is only
+tested, as is which deleted letters it covers.
+
 **No change moves a position or a measured distance.** The ruler, the tape and the search are never
 given the change. That's tested, and not proved.
 

@@ -1,6 +1,11 @@
 import ./bases { Strand }
 import ./change { Swap }
 import ./helpers { at, deletion, insertion, sample, small_gene }
+import ./invent { moth }
+import ./repeats { settle }
+import ./report { describe_place, telling_letter }
+import ./search { search }
+import ./chromosome { Gene }
 
 // In the small gene, c.1 to c.5 are at indexes 2 to 6, c.6 to c.10 at 13 to 17, and c.11 to c.15
 // at 23 to 27.
@@ -53,5 +58,60 @@ test "an insertion is named only if it follows a coding letter other than the la
     (27, "none"),
   ] {
     expect label_in_small_gene(strand, :indel(insertion(strand, index, "AAC"))) == label
+  }
+}
+
+type Place = Int where 1 <= it <= 2000
+
+test "a name reads back from its text" (
+  first: Place,
+  usual: Base,
+  to: Base,
+  count: Count,
+  letters: Insert,
+) {
+  for name in [
+    Name.swap(first, usual, to),
+    Name.delete(first, count),
+    Name.insert(first, letters),
+  ] {
+    expect Name.read(name.label().upper_ascii()[2..]) == name
+  }
+}
+
+// The change that's drawn when a student makes the request.
+fn drawn(request: Request, position: Int, strand: Strand) -> Change? {
+  asked = try request.change(moth.dna, position, strand)
+  if asked is :indel(indel) { Change.indel(settle(moth, indel)) } else { asked }
+}
+
+fn check_card(gene: Gene, version: Version, change: Change) {
+  label = (name_of(moth.dna, version, change) else return).label()
+  position = match change {
+    :swap(swap) => swap.position
+    :indel(indel) => telling_letter(version, indel)
+  }
+
+  expect describe_place(gene, version, position).contains(" c.")
+  [found] = search(moth, "{version.name} {label}", "") else panic("{label} isn't found once")
+  :change(first, request) = found.destination else panic("{label} makes no change")
+  expect found.title == "{version.name} {label}" and drawn(request, first, gene.strand()) == change
+}
+
+test "near any exon's edge, start or stop, searching for a card's name draws the same change" (
+  which: u16,
+  strand: Strand,
+  to: Base,
+  count: Count,
+  letters: Insert,
+) {
+  gene = moth.genes[Int(which) % moth.genes.size]
+  for span in gene.exon_spans() + gene.versions.map(version => version.coding_extent()) {
+    for position in [span.start - 1, span.start, span.last(), span.end] {
+      for request in [Request.swap(to), Request.delete(count), Request.insert(letters)] {
+        change = drawn(request, position, strand) else continue
+        for version in gene.versions { check_card(gene, version, change) }
+      }
+    }
   }
 }
