@@ -148,12 +148,10 @@ pub proof fn fades_just_the_unread(dna: Dna, version: Version, change: Change, c
   // The changed message has the start, this letter and the first that's faded in their usual order.
   keeps_order(version.exons, position, version.to_chromosome(1))
   keeps_order(report.message.joined, position, version.to_chromosome(1))
-  prove report.lead == report.message.place_of(version.to_chromosome(1))
   prove report.lead <= report.message.place_of(position)
   if report.unread_part(version) is some(faded) {
     spec first = if version.strand() == :forward { faded.start } else { faded.last() }
     keeps_order(report.message.joined, first, position)
-    keeps_order(report.message.joined, position, first)
   }
 }
 

@@ -45,8 +45,6 @@ pub proof fn deletes_just_the_named(
   spec (start, last) = (version.to_chromosome(first), version.to_chromosome(first + count - 1))
   spec (left, right) = (min(start, last), max(start, last))
   keeps_order(version.exons, start, position)
-  keeps_order(version.exons, position, last)
-  keeps_order(version.exons, start, last)
 
   // The ends are as far apart in the message as on the chromosome, which leaves no room for a gap.
   if left <= position < right {
