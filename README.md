@@ -28,90 +28,105 @@ only in Chromium.
 
 ## The rules that it keeps
 
-**A coding position converts to a chromosome position and back.** This is proved both ways round, on
-both strands and for any exons. So is that it's the same letter in the joined message as on the
-chromosome, and that the two strands pair A with T and C with G.
+The proofs cover the calculations, on both strands. What the page hands to them, and all that it
+draws or does with a gesture, is only tested. A version's *message* is its exons joined together,
+and the *splice signals* mark where each gap is cut out of it.
+
+**A coding position converts to a chromosome position and back.** This is proved both ways round,
+for any exons. It's also proved that the message and the chromosome have the same letter there, and
+that the two strands pair A with T and C with G.
 
 **A triplet split between two exons is read as one.** It's proved that reading goes on to the very
 next letter of an exon, however long the gap, and that each amino acid comes from its triplet's
 three letters wherever they lie. That also holds after a letter of an exon is swapped.
 
-**Each amino acid comes from the next three letters of the changed message.** This is proved for
-every kind of change, on both strands. So is what that message holds after a deletion or an
-insertion: each letter of the exons and of the gaps with a broken signal that isn't deleted, once
-and in order, with any inserted letters that join it at their place. Which insertions join it is
-only tested.
+**After any change, the protein is made again from the changed message.** It's proved that:
+
+- There's no protein just when the usual start's A is gone or no longer begins ATG. Otherwise each
+  amino acid comes from the next three letters, up to the first stop or the end of the message.
+- The splice signals are the two letters at each end of a gap. Swapping or deleting one of those
+  letters, or inserting between the two, leaves that gap in the message. No other change does.
+- After a deletion or an insertion, the message has the remaining letters of the exons and of any
+  gap that stays in, each once and in order. Inserted letters that join it go in at their place.
+
+Which insertions join the message is only tested.
+
+**The verdict compares that protein with the usual one.** It's proved that:
+
+- "Unchanged" means that the two are the same.
+- "Cut short" means that there's no protein, or that reading meets a stop earlier in the message
+  than the usual stop, however long the protein is. The exception is a protein that still begins
+  with the whole usual one. Every other difference is "altered".
+- After a swap, a protein is cut short if it's shorter, or if it stops early and has lost any amino
+  acid.
+- A swap is harmless if it's outside the version's exons and splice signals, or anywhere before
+  its start or after its stop.
+- A swap in a triplet alters no other amino acid. A lost start leaves no protein, a new stop ends
+  it there, a lost stop makes it longer, and any other such swap keeps its length.
+- A preview square has the worst verdict that its swap gets in any version.
+
+Where a deleted stop counts as lying is only tested, as are a card's explanation and which amino
+acids are shown as kept or new.
 
 **Two deletions or insertions that spell the same chromosome give the same proteins and verdicts.**
-This is proved for any version that starts with ATG and lies within a gene, and it's tested that the
-moth's all do. It's also proved that the one which is used spells the same chromosome as the one
-that was asked for. That it's the last which breaks nothing is only tested, as is what breaks a
-start or a stop.
+This is proved. The page uses one of them to stand for all, and it's proved that this one spells the
+same chromosome as the one that was asked for. Which one it picks is only tested, as is what counts
+as breaking a start or a stop.
 
-**A change made by its name is the one that's made by hand.** It's proved, on both strands, that a
-card's name fits its version and stands for the very change that's drawn, and that asking for that
-change draws it again, even in a repeat. It's also proved that every name which fits makes a change
-with that same name, and that a deletion by name takes just the coding letters that it numbers.
-Which changes get a name and which names fit, writing and reading a name's text, what picking one
-does to the page, and that a reload keeps it are only tested.
+**A change made by its name is the one that's made by hand.** It's proved that:
 
-**From afar, a coding letter that's still in the message is faded just if it isn't read.** That's
-proved of the stretch that a lane is given to fade, for every kind of change. Drawing it is only
-tested, as is which deleted letters it covers.
+- The name on a card stands for the very change that's drawn. Asking for that change draws it
+  again, even in a repeat.
+- A name that fits a version asks for a change with that same name. If it's a deletion, it asks for
+  just the coding letters that it numbers.
+
+In a repeat, the page may then move the change that was asked for. So the card may give another name
+or none, and the letters that are deleted may not be coding letters at all.
+
+Which changes get a name and which names fit are only tested. So are a name's spelling, the search
+for it, and that a reload keeps the change.
+
+**From afar, a lane fades the coding letters that reading never reaches.** What's proved is that
+this agrees with the view up close: a coding letter that's still in the message is faded just if
+it's in none of the triplets that the lane shows as read. That those triplets end where reading does
+is only tested, as is which deleted letters are faded.
 
 **No change moves a position or a measured distance.** The ruler, the tape and the search are never
 given the change. That's tested, and not proved.
 
-**Shrinking the gaps never changes a measured distance.** A tape holds true positions. It's proved
-that:
+**Shrinking the gaps never changes a measured distance.** A tape holds true positions. From afar, a
+click may *catch* on the end of an exon nearby. It's proved that:
 
 - At any stage of shrinking, each letter keeps some room, and a click there finds that letter.
 - In the same view, clicking the same letters gives the tape the same ends at any stage of
-  shrinking, even where it catches on an exon.
-- The tape leaves the clicked letter only for the nearest end of an exon that's in reach, and never
-  while letters can be read with the gaps fully open or fully shrunk.
-- It never catches on an end that would be drawn over 32 pixels from the clicked letter with the
-  gaps fully shrunk.
+  shrinking, even where it catches.
+- The tape catches only on the nearest end that's in reach. That end is never over 32 pixels from
+  the clicked letter, as they'd be drawn with the gaps fully shrunk.
+- It never catches while letters can be read, with the gaps fully open or fully shrunk.
 
-The proofs about clicks are for windows 100 to 50,000 pixels wide. They leave out a sliver at each
-edge of a letter, a 100,000th of a full letter wide, where rounding may go either way. These are
-only tested: how far the catch reaches within those 32 pixels, that the tape judges pixels and what
-can be read just as the track draws them, which gaps shrink, the ruler's marks, and that the switch
-leaves a laid tape alone. So is that it leaves the view alone, unless that would zoom in past the
-limit. Then more letters come into view.
+These proofs are for windows 100 to 50,000 pixels wide. They leave out a 100,000th of a full letter
+at each edge of a letter, where rounding may go either way. These are only tested:
 
-**The verdict.** The protein is made again from the changed letters, and compared with the usual
-one. It's proved that:
+- How far the catch reaches within those 32 pixels, and that it goes by what the track really draws.
+- Which gaps shrink, and the ruler's marks.
+- That the switch leaves a laid tape and the view alone. If keeping the view would zoom in past the
+  limit, more letters come into view.
 
-- "Unchanged" means that the two are the same.
-- The new protein is empty just when the usual start's A is gone or no longer begins ATG. Otherwise
-  it has every triplet from there to the first stop, or to the end of the message.
-- The splice signals are just the two letters at each end of a gap. Swapping or deleting either, or
-  inserting between them, leaves that gap in the message, and no other change leaves any.
-- "Cut short" means that there's no protein, or that reading meets a stop that begins earlier in the
-  message than the usual stop, however long the protein is. The exception is a protein that still
-  begins with the whole usual one. Every other difference is "altered".
-- So after a swap, a protein is cut short if it's shorter, or if it stops early and has lost any
-  amino acid.
-- A swap is harmless if it's outside the version's exons and splice signals, or anywhere before
-  its start or after its stop.
-- A swap in a triplet alters no other amino acid. A lost start leaves no protein, a new stop ends
-  it there, a lost stop makes it longer, and any other swap keeps its length.
-- The verdict for a preview square is the worst that the full answer gives for any version.
+### What the proofs rest on
 
-The last five are proved for a version that runs from an ATG to its first stop. That all 243 of
-the moth's versions do is tested. These are only tested too: the genetic code (against NCBI's table
-1), finding a letter's gene, turning a chosen letter into a change, the explanations, and which
-amino acids are shown as kept or new. A plain model that works on text checks the proteins of all
-111 genes, for every swap in a start, a stop or the three letters on each side of an exon's edge.
-Another checks deletions and insertions, from the one that's used to the words on its cards. It
-tries them all over some small genes, around each start, stop and exon's edge of two of the moth's,
-and at random around those of the rest.
+- Most proofs about verdicts and repeats assume that a version lies within its gene, and runs from
+  an ATG to its first stop. It's tested that all 243 of the moth's versions do.
+- The genetic code is tested against NCBI's table 1. Finding a letter's gene, and turning a chosen
+  letter into a change, are only tested too.
+- A proof says nothing about a calculation that crashes. It's proved that converting a position and
+  making a changed protein never do, short of running out of stack. Elsewhere, a position or an
+  index may be checked only as the page runs.
 
-The proofs are about calls that return, and it's proved that the two conversions and the making of a
-changed protein don't panic, short of running out of stack. Elsewhere, that a position or an index
-is in range may be checked at run time. The invented genes, and all that the page draws or does with
-a gesture, are tested and not proved.
+The tests also compare the answers with two plain models that work on text. One checks the proteins
+of all 111 genes, for every swap in a start, a stop or the three letters on each side of an exon's
+edge. The other checks deletions and insertions, from which one is used to the words on its cards.
+It tries them all over some small genes, around each start, stop and exon's edge of two of the
+moth's genes, and at random around those of the rest.
 
 ## Deletions and insertions
 
