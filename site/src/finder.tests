@@ -1,14 +1,7 @@
-import test_tabs { BrowserTab, css, open_tab, role, wait }
-import ./helpers { location, names_on_cards, text_of }
+import test_tabs { css, open_tab, role, wait }
+import ./helpers { go, location, names_on_cards, text_of }
 
 with test_tabs
-
-fn go(tab: BrowserTab, query: Str) {
-  tab.set_frame_rate(5)
-  tab.type("Go to", query)
-  tab.press("enter")
-  wait(2s)
-}
 
 test "a coding position leads to a letter that has the same coding position" {
   tab = open_tab("/")

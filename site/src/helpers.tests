@@ -20,6 +20,14 @@ pub fn click(tab: BrowserTab, target: Str) {
   wait(1.5s)
 }
 
+// Searches, picks the first match, and waits for the view to come to rest.
+pub fn go(tab: BrowserTab, query: Str) {
+  tab.set_frame_rate(5)
+  tab.type("Go to", query)
+  tab.press("enter")
+  wait(2s)
+}
+
 // The left edge and the width of a box in one of the pictures, to the nearest pixel.
 pub fn extent_of(tab: BrowserTab, selector: Str) -> List<F64> {
   ["x", "width"].map(name => {

@@ -1,5 +1,5 @@
 import test_tabs { BrowserTab, css, open_tab, wait }
-import ../helpers { click, delete_letters, insert_letters, tap_track, text_of }
+import ../helpers { click, delete_letters, go, insert_letters, names_on_cards, tap_track, text_of }
 
 with test_tabs
 
@@ -145,4 +145,42 @@ test "choosing the same letter or its partner keeps a deletion, and another lett
   expect tab.address().ends_with("strand=reverse&del=2")
   tap_track(tab, 300.0, y: 50.0)
   expect cards(tab).is_empty()
+}
+
+test "an insertion that only turns a split stop into another stop loses no splice site" {
+  tab = open_tab("/")
+  go(tab, "DUSK1.3 c.325_326insG")
+  expect cards(tab) == [
+    "Cut short | Frameshift | 108 kept, 10 new. Reading ends at another stop, at 130,537.",
+    "Unchanged | Intronic",
+    "Unchanged | Silent",
+  ]
+
+  expect tab.texts(css(".length"))[2] == "108 amino acids"
+  expect names_on_cards(tab) == ["c.325_326insG", "", "c.325_326insG"]
+  expect text_of(tab, ".made") == "You're inserting G after 132,401. Show it"
+  other = open_tab("/?letter=132400&strand=reverse&ins=g")
+  expect text_of(other, ".outcomes") == text_of(tab, ".outcomes")
+  expect other.has_text(css(".made"), "shown as inserting G after 132,401, which spells the same")
+}
+
+test "a change in a repeat breaks a start or a stop sooner than a splice signal" {
+  tab = open_tab("/")
+  go(tab, "DUSK11.1 c.245_246insG")
+  expect cards(tab) == [
+    "Cut short | Frameshift | 82 kept, 15 new. Reading ends at another stop, at 1,947,290.",
+    "Cut short | Frameshift | 1 kept, 15 new. Reading ends at another stop, at 1,947,290.",
+  ]
+
+  expect names_on_cards(tab) == ["c.245_246insG", "c.2_3insG"]
+  go(tab, "DUSK1.3 c.321_325del")
+  expect cards(tab)[2].starts_with("Altered | Stop lost | 107 kept, 35 new.")
+}
+
+test "a splice site is lost only if no spelling of the change spares it" {
+  tab = open_tab("/?letter=1842925&del=6")
+  expect tab.texts(css(".reason")).count(reason => reason.starts_with("Splice site lost")) == 3
+  go(tab, "GLOW6.1 c.151_152del")
+  expect tab.has_text(css(".made"), "shown as deleting 1,842,927 and 1,842,928, which")
+  expect cards(tab) == ["Unchanged | Intronic", "Unchanged | Intronic", "Unchanged | Intronic"]
 }
