@@ -117,7 +117,8 @@ fn model_settle(model: Model, asked: Edit) -> Edit {
       and not breaks(joined, made, plan.stop())
   }))
 
-  harmless.last() else alike[alike.size - 1]
+  spliced = alike.filter(made => model.plans.all(plan => join(text, plan, made).gap_size is none))
+  harmless.last() else spliced.last() else alike[alike.size - 1]
 }
 
 // `word` begins the reason, and `ending` is all that follows its first sentence.

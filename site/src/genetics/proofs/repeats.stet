@@ -43,6 +43,25 @@ pub proof fn settled_stays_put(chromosome: Chromosome, asked: Indel) {
   finds_all_alike(chromosome.dna, asked, settle(chromosome, asked))
 }
 
+spec fn leaves_signals_whole(gene: Gene, indel: Indel) -> Bool {
+  every version in gene.versions {
+    every gap in 0..version.exons.spans.size - 1 { not indel.breaks_signal(version.exons, gap) }
+  }
+}
+
+// No gap stays in any version's message, which a card calls a lost splice site, if the same
+// chromosome can be spelled with all the gene's signals whole.
+pub proof fn loses_no_signal_needlessly(chromosome: Chromosome, asked: Indel, other: Indel) {
+  require spell_the_same(chromosome.dna, asked, other)
+
+  spec used = settle(chromosome, asked)
+  claim if gene_touched(chromosome, asked) is some(gene) and leaves_signals_whole(gene, other) {
+    every version in gene.versions { used.splice(version.exons) == version.exons }
+  }
+
+  finds_all_alike(chromosome.dna, asked, other)
+}
+
 pub proof fn same_spelling_gives_same_answer(
   chromosome: Chromosome,
   a: Indel,
