@@ -70,8 +70,10 @@ acids are shown as kept or new.
 
 **Two deletions or insertions that spell the same chromosome give the same proteins and verdicts.**
 This is proved. The page uses one of them to stand for all, and it's proved that this one spells the
-same chromosome as the one that was asked for. Which one it picks is only tested, as is what counts
-as breaking a start or a stop.
+same chromosome as the one that was asked for. It's also proved that it leaves no gap in any
+version's message, if any of them leaves all the gene's splice signals whole. That a card says
+"Splice site lost" just when a gap stays in is only tested. So are which one the page picks, and
+what counts as breaking a start or a stop.
 
 **A change made by its name is the one that's made by hand.** It's proved that:
 
@@ -142,9 +144,10 @@ moth's genes, and at random around those of the rest.
   inserts letters that would be read among them. A broken signal leaves its gap in, as changed.
   There's a protein only if the usual start's A remains and still begins ATG.
 - Of all the deletions or insertions that spell the same chromosome, the page uses the last, as the
-  gene is read, that breaks nothing in any version. If they all break something it uses the last,
-  and if none touches a gene nothing moves. It draws and explains that one, and says so if it isn't
-  the one asked for, going by the chosen strand. The address keeps what was asked.
+  gene is read, that breaks nothing in any version. If there's none, it uses the last that breaks no
+  splice signal in any version, and only if there's none of those, the last of all. If none touches
+  a gene, nothing moves. It draws and explains the one that it uses, and says so if that isn't the
+  one asked for, going by the chosen strand. The address keeps what was asked.
 - A gene gets its cards if any of those touches it, or if the chosen letter is in it.
 - Verdicts go as for a swap, so a shorter protein that ends at the usual stop is altered. A deleted
   stop counts as lying where it was. A triplet that begins on an inserted letter is new.

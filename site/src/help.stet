@@ -61,7 +61,8 @@ view Glossary() {
   <p>
     <b>"Repeats. "</b>
     "Deleting either G of GG spells the same chromosome. Of such changes, you're shown the last, "
-    "as the gene is read, that breaks no splice signal, start or stop, or else the last of all."
+    "as the gene is read, that breaks no splice signal, start or stop. If there's none, you're "
+    "shown the last that breaks no splice signal in any version, or else the last of all."
   </p>
   <p>
     <b>"Names. "</b>

@@ -60,6 +60,8 @@ fn moved_to(dna: Dna, indel: Indel, start: Int) -> Indel {
 
 // All those that spell the same chromosome as this one, itself included, from left to right.
 fn all_alike(dna: Dna, indel: Indel) -> List<Indel> {
+  claim never panics
+  claim terminates
   claim result.has(indel) and every other in result { spell_the_same(dna, indel, other) }
 
   first = leftmost_start(dna, indel)
@@ -81,21 +83,31 @@ pub fn settle(chromosome: Chromosome, asked: Indel) -> Indel {
   pick(gene, all_alike(chromosome.dna, asked))
 }
 
-// The last, as the gene is read, that breaks nothing, or else the last of all.
+// The last, as the gene is read, that breaks nothing. Failing that, it's the last that breaks no
+// splice signal, or else the last of all.
 fn pick(gene: Gene, alike: [Indel]) -> Indel {
   require alike.size > 0
   claim alike.has(result)
 
   // Nobody is told that something broke, if the same chromosome can be spelled without that.
   claim spares(gene, result) == any indel in alike { spares(gene, indel) }
+  claim spares_signals(gene, result) == any indel in alike { spares_signals(gene, indel) }
 
   if gene.strand() == :forward {
-    alike.last_where(indel => spares(gene, indel)) else alike[alike.size - 1]
+    alike.last_where(indel => spares(gene, indel))
+      else alike.last_where(indel => spares_signals(gene, indel))
+      else alike[alike.size - 1]
   } else {
-    alike.first_where(indel => spares(gene, indel)) else alike[0]
+    alike.first_where(indel => spares(gene, indel))
+      else alike.first_where(indel => spares_signals(gene, indel))
+      else alike[0]
   }
 }
 
 fn spares(gene: Gene, indel: Indel) -> Bool {
   not gene.versions.any(version => indel.breaks_anything(version))
+}
+
+fn spares_signals(gene: Gene, indel: Indel) -> Bool {
+  gene.versions.all(version => indel.splice(version.exons) == version.exons)
 }

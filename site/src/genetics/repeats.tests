@@ -25,6 +25,14 @@ test "if they all break something, the last is used" {
   expect settle(chromosome, deletion(strand, each(8, 9), 1)) == deletion(strand, 9, 1)
 }
 
+test "one that has to break something leaves the splice signals whole if it can" {
+  strand = each(Strand.forward, Strand.reverse)
+
+  // The stop is split, so a G goes either into it or into the gap's GT.
+  chromosome = chromosome_of("CATGCCCTgtccagAAC", strand)
+  expect settle(chromosome, insertion(strand, each(7, 8), "G")) == insertion(strand, 7, "G")
+}
+
 test "an insertion's letters turn round as it moves" {
   strand = each(Strand.forward, Strand.reverse)
   chromosome = chromosome_of("CATGCACGGGTAAC", strand)
