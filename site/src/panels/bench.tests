@@ -1,4 +1,4 @@
-import test_tabs { css, open_tab, wait }
+import test_tabs { BrowserTab, css, open_tab, wait }
 import ../helpers { click, location }
 
 with test_tabs
@@ -20,4 +20,24 @@ test "a triplet can be looked up in the genetic code" {
   tab.type("Find a triplet or an amino acid", "ata")
   wait(1s)
   expect tab.texts(css("tbody tr")) == ["Isoleucine Ile I ATA ATC ATT Water-repelling"]
+}
+
+// The amino acids that Genetic code lists for a search.
+fn look_up(tab: BrowserTab, search: Str) -> List<Text> {
+  tab.type("Find a triplet or an amino acid", search)
+  wait(1s)
+  tab.texts(css("tbody tr > :first-child"))
+}
+
+test "GAT means only aspartic acid, but a word still finds every row that has it" {
+  tab = open_tab("/")
+  tab.click("Genetic code")
+  for search in ["GAT", "gat", " GAT "] { expect look_up(tab, search) == ["Aspartic acid"] }
+  expect look_up(tab, "TAA") == ["Stop"]
+  for search in ["negative", "gati", "egat"] {
+    expect look_up(tab, search) == ["Aspartic acid", "Glutamic acid"]
+  }
+
+  expect look_up(tab, "Ala") == ["Alanine", "Phenylalanine"]
+  expect look_up(tab, "").size == 21
 }
