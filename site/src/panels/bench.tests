@@ -1,4 +1,5 @@
 import test_tabs { BrowserTab, css, open_tab, wait }
+import ../genetics/helpers as genetics { model_protein }
 import ../helpers { click, location }
 
 with test_tabs
@@ -40,4 +41,22 @@ test "GAT means only aspartic acid, but a word still finds every row that has it
 
   expect look_up(tab, "Ala") == ["Alanine", "Phenylalanine"]
   expect look_up(tab, "").size == 21
+}
+
+test "each of the 64 triplets lists just what it means, in either case and with spaces around it" {
+  set_time_limit(2m)
+  tab = open_tab("/")
+  tab.click("Genetic code")
+  first = each("A", "C", "G", "T")
+  for second in "ACGT".chars {
+    for third in "ACGT".chars {
+      triplet = "{first}{second}{third}"
+      meaning = model_protein(triplet)
+      for search in [triplet, "  {triplet.lower_ascii()}\u{a0}"] {
+        _ = look_up(tab, search)
+        expect (search, tab.texts(css("tbody tr > :nth-child(3)")))
+          == (search, [if meaning == "" { "*" } else { meaning }])
+      }
+    }
+  }
 }
