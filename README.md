@@ -192,6 +192,8 @@ moth's genes, and at random around those of the rest.
   part of the exons is faded in the same way, from where reading ends to the usual stop.
 - Proteins strikes out every usual amino acid that isn't kept. While there's a change, clicking an
   amino acid goes to it and chooses no letter, so the change stays.
+- In Genetic code, a search that's one whole triplet of A, C, G and T lists just what it means.
+  Either case will do, and spaces around it don't count. Any other search looks in every column.
 - If the GT or AG at the end of a gap is broken, the gap stays in the message. If a letter of the
   starting ATG is swapped, there's no protein.
 - A change never makes a new start or a new splice signal, so a new ATG before the usual one leaves

@@ -1,5 +1,6 @@
 import fields
-import extra/data_table { column }
+import unicode
+import extra/data_table { Query, column }
 import ../genetics/bases { Base, spell }
 import ../genetics/code { Amino, decode }
 
@@ -27,7 +28,15 @@ fn spellings(amino: Amino) -> List<Text> {
   found
 }
 
+// The table's own search looks inside words too, so it would find GAT in "Negative".
+fn rows_to_search(search: Str) -> List<CodeRow> {
+  wanted = unicode.trim(search).upper_ascii()
+  meant = Amino.all.first_where(amino => spellings(amino).has(wanted)) else return rows
+  rows.filter(row => row.title == meant.title)
+}
+
 pub view CodeTable() {
+  var query = Query {}
   live columns = [
     column("title", "Amino acid"),
     column("short", "Short name"),
@@ -35,7 +44,9 @@ pub view CodeTable() {
     column("triplets", "Triplets", cell_class: "spelled"),
     column("chemistry", "Kind"),
   ]
-  live table = data_table.table(rows, row => row.title, @columns)
+  live searched = rows_to_search(@query.search)
+  live table =
+    data_table.table(@searched, row => row.title, @columns, @query, on.query: @query = value)
 
   <div class="stack">
     <data_table.Search table={@table} label="Find a triplet or an amino acid"/>
