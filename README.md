@@ -210,6 +210,9 @@ moth's genes, and at random around those of the rest.
 - The dashed end of a cut-short protein's bar stands for the usual amino acids that aren't kept.
 - While the view is moving, a key or a zoom button skips to the end of the move and acts there. A
   click on the track is ignored during a flight.
+- After a click on the track, a second one at the same spot within half a second does nothing, even
+  if a button has moved under it. The same spot is within 5 pixels in the window, or 16 for a finger,
+  and the time runs from the last release to the next press. Measure takes both clicks.
 - Neighboring letters are 1 apart, so the letters on either side of a gap of 100 are 101 apart.
 - The tape catches on an exon's end from as many letters away as fill 6 pixels with the gaps open,
   but only if the two letters' middles would be at most 32 pixels apart with the gaps fully shrunk.
@@ -232,4 +235,5 @@ panels/ has the tabs below it.
 It uses Stet's look, icons, gestures, data tables, tabs, combobox, dialog, toasts, tooltips and
 shortcuts. It leaves out extra/zoomable, which scales one picture both ways, since the track zooms
 along one axis and draws different things at each scale. It leaves out extra/panes too, since the
-track sets its own height.
+track sets its own height. It tells a double click without gestures' `Taps`, which waits less than
+half a second and can't be set.

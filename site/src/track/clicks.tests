@@ -38,7 +38,14 @@ test "a double click that undoes an insertion doesn't hit the square that moves 
 test "nor does it hit the Delete button that moves under it" {
   tab = open_tab(with_insertion)
   double_click_at(tab, 508.0, 440.0)
-  expect names_on_cards(tab)[0] == "c.222G>T"
+  expect names_on_cards(tab)[0] == "c.222G>T" and tab.is_focused(track)
+  tab.visit(with_insertion)
+  for _ in 0..2 {
+    tab.finger_down(css("main"), 508.0, tab.bounding_box(track).y + 440.0)
+    tab.finger_up()
+    wait(150ms)
+    expect names_on_cards(tab)[0] == "c.222G>T"
+  }
 }
 
 // All that a click could have chosen, changed or pressed.

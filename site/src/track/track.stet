@@ -7,6 +7,7 @@ import ../layout/ruler { marks }
 import ../state/camera
 import ../state/choice
 import ../state/tape
+import ./clicks
 import ./density { Density }
 import ./indels { IndelMarks }
 import ./joined { Joined }
@@ -18,9 +19,15 @@ import ./strands { Strands }
 import ./what_if { WhatIf }
 
 var pointers = gestures.Pointers.new()
+var is_second_click = false
 
 fn follow(motion: gestures.Motion, scale: F64) {
   camera.move(motion.x * scale, motion.dx * scale, motion.scale)
+}
+
+fn press(event: PointerEvent) {
+  @is_second_click = clicks.is_second(event)
+  @pointers.press(event)
 }
 
 fn move(event: PointerEvent) {
@@ -30,12 +37,18 @@ fn move(event: PointerEvent) {
 }
 
 fn lift(event: PointerEvent) {
+  if not @pointers.lift(event) { return }
+  if not tape.is_out {
+    clicks.remember(event)
+    if @is_second_click { return }
+  }
+
   scale = camera.units_per_pixel(event)
-  if @pointers.lift(event) { tap(event.x * scale, event.y * scale) }
+  tap(event.x * scale, event.y * scale)
 }
 
 fn tap(x: F64, y: F64) {
-  // The second half of a double click would land on whatever is flying past.
+  // A click now would land on whatever is flying past.
   if camera.fly_to.running { return }
 
   if tape.is_out {
@@ -79,7 +92,7 @@ pub view Track() {
     tabindex="0"
     class.measuring={tape.is_out}
     on.keydown={keys.press(event)}
-    on.pointerdown={if event.button == 0 { @pointers.press(event) }}
+    on.pointerdown={if event.button == 0 { press(event) }}
     on.pointermove={move(event)}
     on.pointerup={lift(event)}
     on.pointercancel={@pointers.cancel(event)}
@@ -99,6 +112,7 @@ pub view Track() {
     <IndelMarks/>
     <Tape/>
   </svg>
+  <clicks.Shield/>
   <TapeReading/>
 }
 
