@@ -1,5 +1,5 @@
-import test_tabs { css, open_tab, wait }
-import ../helpers { click, extent_of, location, text_of }
+import test_tabs { BrowserTab, css, open_tab, wait }
+import ../helpers { click, extent_of, location, names_on_cards, text_of }
 
 with test_tabs
 
@@ -76,4 +76,27 @@ test "an address with a refused change, or with several, chooses the letter and 
   tab = open_tab("/?letter=1845043&{rest}")
   expect text_of(tab, ".picker h2") == "Letter 1,845,043"
   expect tab.count(css(".outcome")) == 3 and tab.count(css(".verdict")) == 0
+}
+
+fn is_in_view(tab: BrowserTab, position: Int) -> Bool {
+  Span.read(location(tab)) is some(shown) and shown.has(position)
+}
+
+test "a reload on the way to a searched change keeps it, and opens on its letter" {
+  set_time_limit(2m)
+  tab = open_tab("/?letter=1845043&del=3")
+  wait(1s)
+  tab.type("Go to", "MOON5.1 c.310C>A")
+  tab.press("enter")
+  wait(each(150ms, 500ms, 900ms))
+  tab.reload()
+  expect names_on_cards(tab)[0] == "c.310C>A" and is_in_view(tab, 1_904_372)
+}
+
+test "so does a reload on the way to an example" {
+  tab = open_tab("/")
+  tab.click("An early stop")
+  wait(500ms)
+  tab.reload()
+  expect names_on_cards(tab) == ["c.21T>A", "c.21T>A", "c.21T>A"]
 }
