@@ -1,5 +1,5 @@
 import test_tabs { BrowserTab, css, open_tab, wait }
-import ../helpers { click, extent_of, location, names_on_cards, text_of }
+import ../helpers { click, extent_of, location, names_on_cards, text_of, track }
 
 with test_tabs
 
@@ -99,4 +99,61 @@ test "so does a reload on the way to an example" {
   wait(500ms)
   tab.reload()
   expect names_on_cards(tab) == ["c.21T>A", "c.21T>A", "c.21T>A"]
+}
+
+// Each of these chooses a letter, or makes or undoes a change.
+type Deed = search | swap | put_back | delete | insert | key | step | escape | close
+
+fn carry_out(tab: BrowserTab, deed: Deed) {
+  match deed {
+    :search => tab.press_in("Go to", "enter")
+    :swap => tab.click("Change to G")
+    :put_back => tab.click("Keep C")
+    :delete => tab.click("Delete")
+    :insert => tab.click("Insert")
+    :key => tab.press_in(track, "a")
+    :step => tab.press_in(track, "right")
+    :escape => tab.press_in(track, "escape")
+    :close => tab.click("Put the letter back and close")
+  }
+}
+
+test "a reload keeps what the cards showed a tenth of a second before, even during a flight" {
+  set_time_limit(2m)
+  (deed, is_flying) = (each(Deed.all), each(false, true))
+  tab = open_tab("/?letter=1845043&to=t")
+  tab.type("Or insert these letters after it", "gca")
+  wait(1s)
+  if is_flying { tab.click("Zoom in") }
+  if deed == :search { tab.type("Go to", "MOON5.1 c.310_312del") }
+  wait(20ms)
+  before = text_of(tab, ".picker h2, .outcomes")
+  carry_out(tab, deed)
+  shown = text_of(tab, ".picker h2, .outcomes")
+  wait(100ms)
+  tab.reload()
+  expect shown != before and text_of(tab, ".picker h2, .outcomes") == shown
+}
+
+test "the address keeps up with a key that's held down" {
+  tab = open_tab("/?letter=1845043")
+  count = each(2, 3, 4, 20)
+  for _ in 0..count {
+    wait(30ms)
+    tab.press_in(track, "right")
+  }
+
+  wait(100ms)
+  expect tab.address().contains("&letter={1_845_043 + count}&")
+}
+
+test "a reload on the way to a letter opens on it, even if it was already chosen" {
+  set_time_limit(2m)
+  tab = open_tab("/?view=1-2400000&gaps=shrunk&letter=1844000&del=1")
+  tab.set_reduced_motion(each(false, true))
+  wait(1s)
+  tab.click(each("1,844,000", "Show it", "Letters"))
+  wait(100ms)
+  tab.reload()
+  expect is_in_view(tab, 1_844_000) and extent_of(tab, ".ring")[1] == 22.0
 }
