@@ -219,6 +219,9 @@ moth's genes, and at random around those of the rest.
   Both limits hold whichever way the switch is. The nearest such end in letters wins, or the left
   one in a tie. Nothing catches in a view whose letters can be read with the gaps shrunk, since a
   letter that can be read is taken as it's clicked.
+- The address has the chosen letter and the change within a tenth of a second, even while the view is
+  moving. During a flight it has the view at the flight's end, so a reload on the way to a letter
+  opens on it. A drag or a pinch gets there once the view is at rest.
 - The address doesn't hold the tape, so a reload loses it.
 - The tape has no cursor for the keyboard. Enter puts an end in the middle of the view, so the keys
   can't reach the half screen of letters at each end of the chromosome.

@@ -7,7 +7,10 @@ import ../layout/frame { Stretch }
 import ./camera
 import ./choice { Letter }
 
-live link = link_to(camera.visible, camera.is_shrunk, choice.letter)
+live link = link_to(camera.destination, camera.is_shrunk, choice.letter)
+
+// A change to either of these is saved without waiting for the view to come to rest.
+live urgent = (choice.letter, camera.flights_begun)
 
 fn link_to(shown: Span, is_shrunk: Bool, letter: Letter?) -> Href {
   range = "{shown.start}-{shown.last()}"
@@ -47,11 +50,31 @@ fn restore_change() {
   }
 }
 
+// A browser ignores a page that changes its address too often, as a key that's held down would. So
+// this pauses after each write, and then catches up.
+action save_now() {
+  skip if running
+
+  loop {
+    saved = copy @urgent
+    router.replace(@link)
+    await sleep(60ms)
+    if @urgent == saved { return }
+  }
+}
+
 // This draws nothing, and keeps the address up to date for as long as it's on the page.
 pub view Keeper() {
   task open { restore() }
 
-  task save {
+  // This has to start after `open`, or it would overwrite the address before that's read.
+  task save_urgent {
+    restart on @urgent
+
+    save_now()
+  }
+
+  task save_at_rest {
     restart on @link
 
     await sleep(200ms)

@@ -13,17 +13,23 @@ const first_view = Stretch.around(moth.gene_named("GLOW6").extent())
 
 pub var stretch = first_view
 var flight_target = first_view
+pub var flights_begun = 0
 pub var is_shrunk = false
 pub var shrunk_by = 0.0  // This slides between 0 and 1 after the switch is flipped.
 var window_width = Window.size().0
 
 live settled_shrunk_by = if @is_shrunk { 1.0 } else { 0.0 }
+live settled_axis = Frozen.of(shrink(folds, @settled_shrunk_by))
 pub live axis = Frozen.of(shrink(folds, @shrunk_by))
 pub live width = F64(max(@window_width, 240))
 pub live frame = Frame(@axis, @stretch, @width)
 pub live visible = @frame.visible()
 pub live middle = @frame.position_at(@width / 2.0)
 pub live detail = @frame.detail()
+
+// What will be in view once any flight or shrinking is over.
+pub live destination =
+  Frame(@settled_axis, if fly_to.running { @flight_target } else { @stretch }, @width).visible()
 
 pub live letters: List<Position> = if @detail is :triplets | :letters {
   @frame.full_letters()
@@ -62,6 +68,7 @@ pub action fly_to(target: Stretch, milliseconds: F64 = 800.0) {
 
   Window.scroll_into_view("track")  // The flight may have been asked for from far down the page.
   @flight_target = target
+  @flights_begun += 1
   start = copy @stretch
   timer = await Timer.start(milliseconds)
   while await timer.next() is some(progress) {
@@ -90,8 +97,7 @@ pub fn show_gene(gene: Gene) { fly_to(Stretch.around(gene.extent())) }
 // A letter in a shrunk gap can't be seen at any zoom, so going to one opens the gaps again.
 pub fn show_letter(position: Position, letter_pixels: F64 = 22.0) {
   if folds.any(fold => fold.has(position)) { shrink_gaps(false) }
-  settled = Frozen.of(shrink(folds, @settled_shrunk_by))
-  fly_to(Frame(settled, @stretch, @width).around(position, letter_pixels).stretch())
+  fly_to(Frame(@settled_axis, @stretch, @width).around(position, letter_pixels).stretch())
 }
 
 pub action shrink_gaps(is_on: Bool) {
