@@ -1,5 +1,5 @@
 import test_tabs { css, open_blank_tab, open_tab, role }
-import ../helpers { click, extent_of, tap_track, text_of, track }
+import ../helpers { click, extent_of, names_on_cards, tap_track, text_of, track }
 
 with test_tabs
 
@@ -73,4 +73,20 @@ test "a preview square still makes its swap, though an insertion has moved it do
   letter = tab.texts(css(".square"))[0].lower_ascii()
   tap_track(tab, 10.0, y: square.y + 7.0 - tab.bounding_box(track).y)
   expect tab.address().ends_with("letter=1845023&strand=forward&to={letter}")
+}
+
+test "a click on a raised triplet keeps the insertion, and one on the lane below chooses" {
+  tab = open_tab("/?letter=1845042&ins=gca")
+  tab.set_frame_rate(5)
+
+  // The raised Ala is from 609 to 693 across, in the lanes of GLOW6.1 and GLOW6.3.
+  y = each(164.0, 316.0)
+  for x in [610.0, 651.0, 692.0] {
+    tap_track(tab, x, y: y)
+    expect text_of(tab, ".picker h2") == "Letter 1,845,042"
+    expect names_on_cards(tab)[0] == "c.228_229insGCA"
+  }
+
+  tap_track(tab, 750.0, y: y + 26.0)
+  expect text_of(tab, ".picker h2") == "Letter 1,845,047" and tab.count(css(".verdict")) == 0
 }
