@@ -90,3 +90,55 @@ test "a click on a raised triplet keeps the insertion, and one on the lane below
   tap_track(tab, 750.0, y: y + 26.0)
   expect text_of(tab, ".picker h2") == "Letter 1,845,047" and tab.count(css(".verdict")) == 0
 }
+
+// These are in a reverse gene, in a forward one with a stop among the letters, against the window's
+// edge, and in a view where letters are too small to read.
+fn some_insertion() -> Text {
+  each(
+    "/?letter=1904372&strand=forward&ins=gttgttacgacgacgtttgcagcatgcatg",
+    "/?letter=1845042&ins=gcataagcagca",
+    "/?view=1845041-1845104&letter=1845042&ins=gcatgcat",
+    "/?view=1844950-1845150&letter=1845042&ins=gca",
+  )
+}
+
+test "a click on anything that's drawn for an insertion chooses nothing" {
+  set_time_limit(3m)
+  tab = open_tab(some_insertion())
+  tab.set_frame_rate(5)
+  (top, before) = (tab.bounding_box(track).y, text_of(tab, ".location, .picker h2, .outcomes"))
+  expect tab.count(css(".raised rect")) >= 2
+  for box in tab.bounding_boxes(css(".raised rect, .tray")) {
+    for (x, y) in [(1.5, 1.5), (box.width - 1.5, box.height - 1.5)] {
+      tap_track(tab, box.x + x, y: box.y + y - top)
+      expect text_of(tab, ".location, .picker h2, .outcomes") == before
+    }
+  }
+}
+
+test "a click beside a raised triplet still chooses, as does one in a lane that has none" {
+  // The letters hang from 483 to 819 across. Reading stops at 651, and GLOW6.2 reads none of them.
+  (x, y, letter) = each(
+    (481.0, 164.0, "1,845,035"),
+    (653.0, 164.0, "1,845,043"),
+    (600.0, 150.0, "1,845,040"),
+    (600.0, 179.0, "1,845,040"),
+    (600.0, 240.0, "1,845,040"),
+  )
+  tab = open_tab("/?letter=1845042&ins=gcataagcagca")
+  tap_track(tab, x, y: y)
+  expect text_of(tab, ".picker h2") == "Letter {letter}"
+}
+
+test "from afar no triplet is raised, so a click there chooses" {
+  tab = open_tab("/?view=1844403-1845682&letter=1845042&ins=gca")
+  tap_track(tab, 660.5, y: 164.0)
+  expect text_of(tab, ".picker h2") == "Letter 1,845,063"
+}
+
+test "the tape can end on a raised triplet" {
+  tab = open_tab("/?letter=1845042&ins=gca")
+  tab.click("Measure")
+  tap_track(tab, 690.0, y: 164.0)
+  expect text_of(tab, ".tape-reading") == "It starts at 1,845,044. Now click where it ends."
+}
