@@ -157,7 +157,8 @@ moth's genes, and at random around those of the rest.
 - Deleted letters are struck out on both strands. Inserted letters have no positions, so the ruler,
   the tape, the search, coding positions and the lengths of gaps all go by the usual chromosome.
 - Inserted letters hang below the strands, with their triplets raised above each lane, so the track
-  is taller while there are any. A click on the letters chooses nothing.
+  is taller while there are any. A click on those letters or on a raised triplet chooses nothing, so
+  the insertion stays.
 
 ## Names of changes
 

@@ -40,7 +40,7 @@ pub fn Tray.across(self, columns: Span) -> Across {
 
 pub fn is_on_tray(x: F64, y: F64) -> Bool {
   shown = @tray else return false
-  shown.whole.left <= x <= shown.whole.right and 0.0 <= y - tray_top <= 2.0 * row_height
+  shown.whole.has(x) and 0.0 <= y - tray_top <= 2.0 * row_height
 }
 
 pub view IndelMarks() {

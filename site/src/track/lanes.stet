@@ -5,7 +5,7 @@ import ../genetics/invent { moth }
 import ../genetics/report { Report }
 import ../genetics/span { Position, Span }
 import ../genetics/version { Version, triplet_of }
-import ../layout/tiles { tiles }
+import ../layout/tiles { Tile, tiles }
 import ../state/camera
 import ../state/choice
 import ./indels { Tray }
@@ -16,13 +16,12 @@ const box_top = 18.0
 const box_height = 24.0
 const line_y = 30.0
 
+fn lane_top(index: Int) -> F64 { shapes.lanes_top + F64(index) * shapes.lane_height }
+
 pub view Lanes() {
   for gene in camera.genes {
     for index, version in gene.versions key index {
-      <g
-        class="lane {gene.strand().name}"
-        transform="translate(0 {shapes.lanes_top + F64(index) * shapes.lane_height})"
-      >
+      <g class="lane {gene.strand().name}" transform="translate(0 {lane_top(index)})">
         if version.exons.extent().overlaps(camera.visible) { <Lane version={version}/> }
       </g>
     }
@@ -177,14 +176,32 @@ view Triplets(version: Version, change: Change?) {
   }
 }
 
-// The triplets of inserted letters are raised above the lane, in line with those letters.
-view Raised(report: Report, faces: [Face], tray: Tray) {
+// The triplets of inserted letters, whose spans are columns of the tray.
+fn raised_tiles(report: Report) -> List<Tile> {
   message = report.message
   count = message.inserted.size
-  found = tiles(List.filled_by(count, i => Position(i + 1)), column => {
+  tiles(List.filled_by(count, i => Position(i + 1)), column => {
     index = if message.joined.strand == :forward { column - 1 } else { count - column }
     report.triplet_at(message.at + index)
   })
+}
+
+pub fn is_on_raised_triplet(x: F64, y: F64) -> Bool {
+  (some(tray), some(gene)) = (indels.tray, choice.gene) else return false
+  if camera.letters.is_empty() { return false }
+  for index, version in gene.versions {
+    if 0.0 <= y - lane_top(index) - box_top <= box_height {
+      found = raised_tiles(Report(moth.dna, version, choice.change))
+      return found.any(tile => tray.across(tile.span).has(x))
+    }
+  }
+
+  false
+}
+
+// The triplets of inserted letters are raised above the lane, in line with those letters.
+view Raised(report: Report, faces: [Face], tray: Tray) {
+  found = raised_tiles(report)
 
   if found.is_empty() { return }
   <g class="raised" transform="translate(0 {-shapes.raised_height})">

@@ -37,6 +37,8 @@ pub fn Across.width(self) -> F64 { max(@right - @left, 1.0) }
 
 pub fn Across.middle(self) -> F64 { (@left + @right) / 2.0 }
 
+pub fn Across.has(self, x: F64) -> Bool { @left <= x <= @right }
+
 pub fn Across.fits(self, label: Str) -> Bool { @width() >= F64(label.char_count()) * 7.0 + 4.0 }
 
 // The first of the labels that fits, or nothing.

@@ -53,7 +53,7 @@ fn tap(x: F64, y: F64) {
 
   if tape.is_out {
     tape.put_end_at(x)
-  } else if indels.is_on_tray(x, y) {
+  } else if indels.is_on_tray(x, y) or lanes.is_on_raised_triplet(x, y) {
     return  // An inserted letter has no position to choose.
   } else if joined.position_at(x, y) is some(position) {
     choice.visit(position)
