@@ -240,4 +240,5 @@ It uses Stet's look, icons, gestures, data tables, tabs, combobox, dialog, toast
 shortcuts. It leaves out extra/zoomable, which scales one picture both ways, since the track zooms
 along one axis and draws different things at each scale. It leaves out extra/panes too, since the
 track sets its own height. It tells a double click without gestures' `Taps`, which waits less than
-half a second and can't be set.
+half a second and can't be set. It writes the address without the router, which can hold a change
+back for over half a second once a key has been held down.

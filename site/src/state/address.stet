@@ -1,4 +1,5 @@
 // The page's address says what it shows, so that a reload or a shared link comes back to it.
+import browser
 import router
 import ../genetics/bases { Base, Strand, spell }
 import ../genetics/request { read_deletion, read_insertion }
@@ -7,10 +8,11 @@ import ../layout/frame { Stretch }
 import ./camera
 import ./choice { Letter }
 
-live link = link_to(camera.destination, camera.is_shrunk, choice.letter)
+// A browser ignores a page that changes its address too often, as a key that's held down would. So
+// saves are this far apart on average, and only wait once they've run a second ahead of that.
+const time_between_saves = 60ms
 
-// A change to either of these is saved without waiting for the view to come to rest.
-live urgent = (choice.letter, camera.flights_begun)
+live link = link_to(camera.destination, camera.is_shrunk, choice.letter)
 
 fn link_to(shown: Span, is_shrunk: Bool, letter: Letter?) -> Href {
   range = "{shown.start}-{shown.last()}"
@@ -50,34 +52,35 @@ fn restore_change() {
   }
 }
 
-// A browser ignores a page that changes its address too often, as a key that's held down would. So
-// this pauses after each write, and then catches up.
-action save_now() {
-  skip if running
-
-  loop {
-    saved = copy @urgent
-    router.replace(@link)
-    await sleep(60ms)
-    if @urgent == saved { return }
-  }
+// After a burst of changes, `router.replace` would hold the next back for over half a second. So
+// this goes straight to the browser, and returns false if that refuses.
+fn save() -> Bool {
+  window.history.replace_state(window.history.state, "", "{@link}") catch _ { return false }
+  true
 }
 
 // This draws nothing, and keeps the address up to date for as long as it's on the page.
 pub view Keeper() {
+  var next_save = Clock.monotonic()
+
+  // This comes first, so that the address is read before it's overwritten.
   task open { restore() }
 
-  // This has to start after `open`, or it would overwrite the address before that's read.
-  task save_urgent {
-    restart on @urgent
+  task save_at_once {
+    restart on choice.letter, camera.flights_begun
 
-    save_now()
+    pause = @next_save - Clock.monotonic() - 1s
+    if pause > 0ms { await sleep(pause) }
+    _ = save()
+    @next_save = max(@next_save, Clock.monotonic()) + time_between_saves
   }
 
   task save_at_rest {
     restart on @link
 
-    await sleep(200ms)
-    router.replace(@link)
+    loop {
+      await sleep(200ms)
+      if save() { return }
+    }
   }
 }

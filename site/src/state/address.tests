@@ -136,15 +136,17 @@ test "a reload keeps what the cards showed a tenth of a second before, even duri
 }
 
 test "the address keeps up with a key that's held down" {
+  set_time_limit(2m)
   tab = open_tab("/?letter=1845043")
-  count = each(2, 3, 4, 20)
+  count = each(2, 3, 4, 20, 120)
   for _ in 0..count {
     wait(30ms)
     tab.press_in(track, "right")
   }
 
   wait(100ms)
-  expect tab.address().contains("&letter={1_845_043 + count}&")
+  tab.reload()
+  expect text_of(tab, ".picker h2") == "Letter {(1_845_043 + count).with_commas()}"
 }
 
 test "a reload on the way to a letter opens on it, even if it was already chosen" {
