@@ -61,10 +61,6 @@ pub proof fn loses_no_signal_needlessly(chromosome: Chromosome, asked: Indel, ot
 
   finds_all_alike(chromosome.dna, asked, other)
   prove all_alike(chromosome.dna, asked).has(other)
-  if gene_touched(chromosome, asked) is some(gene) and leaves_signals_whole(gene, other) {
-    prove spares_signals(gene, other)
-    prove spares_signals(gene, used)
-  }
 }
 
 pub proof fn same_spelling_gives_same_answer(
