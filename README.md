@@ -70,10 +70,10 @@ acids are shown as kept or new.
 
 **Two deletions or insertions that spell the same chromosome give the same proteins and verdicts.**
 This is proved. The page uses one of them to stand for all, and it's proved that this one spells the
-same chromosome as the one that was asked for. It's also proved that it leaves no gap in any
-version's message, if any of them leaves all the gene's splice signals whole. That a card says
-"Splice site lost" just when a gap stays in is only tested. So are which one the page picks, and
-what counts as breaking a start or a stop.
+same chromosome as the one that was asked for. It's also proved that no gap stays in any version of
+the gene, if any of those spellings leaves all its splice signals whole. That a card says "Splice
+site lost" just when a gap stays in is only tested. So are which spelling the page picks, and what
+counts as breaking a start or a stop.
 
 **A change made by its name is the one that's made by hand.** It's proved that:
 
@@ -212,16 +212,16 @@ moth's genes, and at random around those of the rest.
 - While the view is moving, a key or a zoom button skips to the end of the move and acts there. A
   click on the track is ignored during a flight.
 - After a click on the track, a second one at the same spot within half a second does nothing, even
-  if a button has moved under it. The same spot is within 5 pixels in the window, or 16 for a finger,
-  and the time runs from the last release to the next press. Measure takes both clicks.
+  if a button has moved under it. The same spot is within 5 pixels in the window, or 16 for a
+  finger, and the time runs from the last release to the next press. Measure takes both clicks.
 - Neighboring letters are 1 apart, so the letters on either side of a gap of 100 are 101 apart.
 - The tape catches on an exon's end from as many letters away as fill 6 pixels with the gaps open,
   but only if the two letters' middles would be at most 32 pixels apart with the gaps fully shrunk.
   Both limits hold whichever way the switch is. The nearest such end in letters wins, or the left
   one in a tie. Nothing catches in a view whose letters can be read with the gaps shrunk, since a
   letter that can be read is taken as it's clicked.
-- The address has the chosen letter and the change within a tenth of a second, even while the view is
-  moving. During a flight it has the view at the flight's end, so a reload on the way to a letter
+- The address has the chosen letter and the change within a tenth of a second, even while the view
+  is moving. During a flight it has the view at the flight's end, so a reload on the way to a letter
   opens on it. A drag or a pinch gets there once the view is at rest.
 - The address doesn't hold the tape, so a reload loses it.
 - The tape has no cursor for the keyboard. Enter puts an end in the middle of the view, so the keys
