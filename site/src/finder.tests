@@ -1,5 +1,5 @@
 import test_tabs { css, open_tab, role, wait }
-import ./helpers { go, location, names_on_cards, text_of }
+import ./helpers { click, go, location, names_on_cards, text_of }
 
 with test_tabs
 
@@ -28,6 +28,15 @@ test "going to a letter in a shrunk gap opens the gaps" {
   expect tab.is_checked("Shrink gaps")
   go(tab, "1844000")
   expect not tab.is_checked("Shrink gaps") and location(tab) == "1,843,971 – 1,844,029"
+}
+
+test "a range in a shrunk gap leaves the gaps shrunk, and shows once they're opened" {
+  tab = open_tab("/?gaps=shrunk")
+  go(tab, "1843000-1843050")
+  expect tab.is_checked("Shrink gaps") and location(tab) == "1,842,917 – 1,843,593"
+  click(tab, "Shrink gaps")
+  expect location(tab) == "1,843,000 – 1,843,050"
+  expect tab.count(css(".forward .letter")) == 51 and tab.count(css(".reverse .letter")) == 51
 }
 
 test "a second Enter on the way to a letter doesn't choose another" {

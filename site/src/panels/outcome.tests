@@ -44,3 +44,13 @@ test "the name of 30 inserted letters can all be read on a phone" {
   expect not tab.overflows_horizontally(card) and not tab.overflows_horizontally(css("html"))
   expect not tab.overflows_horizontally(css(".outcome:nth-child(1) .change-name"))
 }
+
+test "letters inserted just before an exon have a coding position, but no name" {
+  tab = open_tab("/?letter=1902714&strand=reverse&ins=c")
+  expect names_on_cards(tab) == ["", "", ""]
+  expect tab.texts(css(".place"))[0] == "Exon 4 · c.321 · triplet 107"
+  expect tab.texts(css(".verdict")) == ["Cut short", "Cut short", "Unchanged"]
+  reasons = tab.texts(css(".reason"))
+  expect reasons.map(reason => reason.cut(':').0) == ["Frameshift", "Frameshift", "Intronic"]
+  expect reasons[0].contains(" 106 kept, 9 new.") and reasons[1].contains(" 74 kept, 3 new.")
+}

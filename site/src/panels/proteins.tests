@@ -76,6 +76,17 @@ test "a click on a kept, a lost or an inserted amino acid goes there, and the ch
   expect tab.address().ends_with(query)
 }
 
+test "the proteins are those of the gene in the middle of the view, even if another is changed" {
+  tab = open_tab("/?letter=1845043&del=1")
+  tab.click("Proteins")
+  changed = text_of(tab, ".protein")
+  expect text_of(tab, "{top} .tally") == "76 kept, 45 new, 215 struck out"
+  click(tab, "Chromosome")
+  expect tab.texts(css(".protein h3")).map(title => title.cut(' ').0) == ["MOLT7.1", "MOLT7.2"]
+  click(tab, "Gene")
+  expect text_of(tab, ".protein") == changed
+}
+
 type Index = Int where 0 <= it < small_gene.size
 
 test "the beads spell both proteins, whatever the change" (

@@ -101,6 +101,15 @@ test "so does a reload on the way to an example" {
   expect names_on_cards(tab) == ["c.21T>A", "c.21T>A", "c.21T>A"]
 }
 
+test "a reload while the gaps are shrinking for an example opens where that would end" {
+  tab = open_tab("/")
+  tab.click("One letter, three outcomes")
+  wait(100ms)
+  tab.reload()
+  expect tab.is_checked("Shrink gaps") and location(tab) == "1,902,704 – 1,904,411"
+  expect names_on_cards(tab)[0] == "c.320T>G"
+}
+
 // Each of these chooses a letter, or makes or undoes a change.
 type Deed = search | swap | put_back | delete | insert | key | step | escape | close
 

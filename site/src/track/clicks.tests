@@ -29,6 +29,17 @@ test "with reduced motion, a double click on the joined bar only chooses a lette
   expect names_on_cards(tab)[0] == "c.170T>G"
 }
 
+test "a second click 5 pixels away is at the same spot, and one 6 pixels away isn't" {
+  (slip, letter, name) = each((5.0, "1,843,627", ""), (6.0, "1,843,617", "c.170T>G"))
+  tab = open_tab("/")
+  tab.set_reduced_motion(true)
+  tab.point_at(track, 422.0, 302.0)
+  click_after(tab, 0ms)
+  tab.point_at(track, 422.0 + slip, 302.0)
+  click_after(tab, 150ms)
+  expect text_of(tab, ".picker h2") == "Letter {letter}" and names_on_cards(tab)[0] == name
+}
+
 test "a double click that undoes an insertion doesn't hit the square that moves under it" {
   tab = open_tab(with_insertion)
   double_click_at(tab, 750.0, 316.0)

@@ -1,5 +1,5 @@
 import test_tabs { BrowserTab, css, open_tab, wait }
-import ../helpers { click, extent_of, text_of }
+import ../helpers { click, extent_of, go, text_of }
 
 with test_tabs
 
@@ -115,6 +115,15 @@ test "only the changed gene's lanes give a verdict, and they still do on a phone
   tab.resize(320, 700)
   tab.visit("/?letter=1951081&to=a")
   expect text_of(tab, ".lane .name") == "SIP8.1 · Cut short | SIP8.2 · Cut short"
+}
+
+test "a lane with no room has just its name, and its card still gives the verdict" {
+  tab = open_tab("/")
+  tab.resize(390, 800)
+  go(tab, "FLIT5.1 c.10del")
+  click(tab, "Gene")
+  expect text_of(tab, ".lane .name") == "FLIT5.1 · Cut short | FLIT5.2"
+  expect text_of(tab, ".verdict") == "Cut short | Unchanged"
 }
 
 // The left and right edges of some of a lane's boxes, from left to right.
