@@ -14,8 +14,8 @@ fn go_to(destination: Destination) {
     :gene(name) => camera.show_gene(moth.gene_named(name))
     :letter(position) => choice.visit(position)
     :change(position, request) => {
-      choice.visit(position)
-      choice.ask_for(request) catch _ { panic("a name that fits lies within its gene") }
+      choice.ask_at(position, request)
+      camera.show_letter(position)
     }
     :range(span) => camera.fly_to(Stretch.of(span))
   }

@@ -57,8 +57,8 @@ view Picker(letter: Letter) {
           aria-label={
             if base == original { "Keep {base.letter}" } else { "Change to {base.letter}" }
           }
-          aria-pressed={letter.request == :swap(base)}
-          on.click={choice.change_to(base)}
+          aria-pressed={choice.stands_as(base)}
+          on.click={choice.ask_for(:swap(base))}
         >
           {base.letter}
           if base == original { <small>"original"</small> }

@@ -17,11 +17,7 @@ table Example | position: Position | request: Request | title: Str              
 }
 
 fn run(example: Example) {
-  choice.choose(example.position)
-  choice.ask_for(example.request) catch _ {
-    panic("the examples are all well inside the chromosome")
-  }
-
+  choice.ask_at(example.position, example.request)
   Window.focus("track")
   if example == :split {
     // This brings both parts of the triplet onto a laptop's screen.

@@ -7,8 +7,9 @@ import ../state/camera
 import ../state/choice { Letter }
 
 pub view IndelForm(letter: Letter) {
-  var count: Text = if letter.request is :delete(asked) { "{asked}" } else { "1" }
-  var letters: Text = if letter.request is :insert(asked) { spell(asked) } else { "" }
+  live request = letter.asked?.request
+  var count: Text = if @request is some(:delete(asked)) { "{asked}" } else { "1" }
+  var letters: Text = if @request is some(:insert(asked)) { spell(asked) } else { "" }
   var refusal: Refusal? = none
 
   task forget_refusal {
@@ -19,12 +20,12 @@ pub view IndelForm(letter: Letter) {
 
   // A change that's made by its name doesn't come through these fields.
   task follow_request {
-    restart on letter.request
+    restart on @request
 
-    match letter.request {
-      :swap(_) => {}
-      :delete(asked) => @count = "{asked}"
-      :insert(asked) => @letters = spell(asked)
+    match @request {
+      some(:delete(asked)) => @count = "{asked}"
+      some(:insert(asked)) => @letters = spell(asked)
+      else => {}
     }
   }
 
@@ -62,7 +63,7 @@ pub view IndelForm(letter: Letter) {
   if @refusal is some(refusal) {
     <p class="refusal danger" role="alert">{refusal.reason}</p>
   }
-  if choice.indel is some(indel) {
+  if choice.change is some(:indel(indel)) {
     <p class="made" class.moved={choice.is_moved} role="status">
       deed = describe(indel, letter.strand)
       if choice.is_moved {

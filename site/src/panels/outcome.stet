@@ -11,7 +11,11 @@ import ../state/choice
 pub view Outcome(gene: Gene, version: Version, chosen: Int) {
   live report = Report(moth.dna, version, choice.change)
 
-  position = choice.indel.map(indel => telling_letter(version, indel)) else chosen
+  position = if choice.change is some(:indel(indel)) {
+    telling_letter(version, indel)
+  } else {
+    chosen
+  }
 
   <article
     class="outcome {gene.strand().name} {@report.verdict.name}"
@@ -27,7 +31,7 @@ pub view Outcome(gene: Gene, version: Version, chosen: Int) {
         <p class="change-name spelled">{name.label()}</p>
       }
     </div>
-    if choice.indel is none and version.to_coding(position) is some(coding) {
+    if choice.change is not some(:indel(_)) and version.to_coding(position) is some(coding) {
       <Triplets version={version} number={triplet_of(coding)} chosen={position}/>
     }
     if choice.change is some(change) {

@@ -39,9 +39,10 @@ fn lost_beads(version: Version, report: Report, from: Int, until: Int) -> List<B
 
 // Choosing an amino acid's letter would undo the change, if there is one.
 fn show_source(bead: Bead) {
-  position = match bead.spot {
-    :usual(first) => first
-    :inserted(_) => choice.indel?.nearest_letter() else panic("only an insertion adds letters")
+  position = match (bead.spot, choice.change) {
+    (:usual(first), _) => first
+    (:inserted(_), some(:indel(indel))) => indel.nearest_letter()
+    else => panic("only an insertion adds letters")
   }
 
   if choice.change is none { choice.visit(position) } else { camera.show_letter(position) }

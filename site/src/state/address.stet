@@ -6,7 +6,7 @@ import ../genetics/request { read_deletion, read_insertion }
 import ../genetics/span { Span, read_position }
 import ../layout/frame { Stretch }
 import ./camera
-import ./choice { Letter }
+import ./choice { Asked, Letter }
 
 // A browser ignores a page that changes its address too often, as a key that's held down would. So
 // saves are this far apart on average, and only wait once they've run a second ahead of that.
@@ -17,14 +17,18 @@ live link = link_to(camera.destination, camera.is_shrunk, choice.letter)
 fn link_to(shown: Span, is_shrunk: Bool, letter: Letter?) -> Href {
   range = "{shown.start}-{shown.last()}"
   gaps = if is_shrunk { "shrunk" } else { "open" }
-  Letter { position, request, asked_on, .. } = letter else return "?view={range}&gaps={gaps}"
-  strand = asked_on.name
-  match request {
-    :swap(base) => "?view={range}&gaps={gaps}&letter={position}&strand={strand}&to={base.name}"
-    :delete(count) => "?view={range}&gaps={gaps}&letter={position}&strand={strand}&del={count}"
-    :insert(bases) => {
+  Letter { position, strand, asked } = letter else return "?view={range}&gaps={gaps}"
+  match asked {
+    some(Asked { request: :delete(count), strand: along }) =>
+      "?view={range}&gaps={gaps}&letter={position}&strand={along.name}&del={count}"
+    some(Asked { request: :insert(bases), strand: along }) => {
       letters = spell(bases).lower_ascii()
-      "?view={range}&gaps={gaps}&letter={position}&strand={strand}&ins={letters}"
+      "?view={range}&gaps={gaps}&letter={position}&strand={along.name}&ins={letters}"
+    }
+    else => {
+      // This is the letter as it stands on the chosen strand, whether or not it's been swapped.
+      base = choice.base_at(strand, position)
+      "?view={range}&gaps={gaps}&letter={position}&strand={strand.name}&to={base.name}"
     }
   }
 }
@@ -45,7 +49,7 @@ fn restore() {
 
 fn restore_change() {
   match (router.query("to"), router.query("del"), router.query("ins")) {
-    (some(name), none, none) => choice.change_to(Base.from_name(name) else return)
+    (some(name), none, none) => choice.ask_for(:swap(Base.from_name(name) else return))
     (none, some(count), none) => choice.ask_for(read_deletion(count))
     (none, none, some(letters)) => choice.ask_for(read_insertion(letters))
     else => {}

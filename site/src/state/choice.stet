@@ -2,35 +2,42 @@
 import ../genetics/bases { Base, Strand }
 import ../genetics/change { Change }
 import ../genetics/chromosome { Gene }
-import ../genetics/indel { Indel }
 import ../genetics/invent { moth }
 import ../genetics/repeats { gene_touched, settle }
 import ../genetics/request { Refusal, Request }
 import ../genetics/span { Position }
 import ./camera
 
-// The request runs along `asked_on`, even if the letter's partner has been chosen since.
-pub data Letter { position: Position, strand: Strand, request: Request, asked_on: Strand }
+// A request runs along the strand that was chosen when it was made.
+pub data Asked { request: Request, strand: Strand }
+
+// `asked` is none while there's no change.
+pub data Letter { position: Position, strand: Strand, asked: Asked? = none }
 
 pub var letter: Letter? = none
 
-live asked = asked_at(@letter)
+live wanted = wanted_at(@letter)
 
-// In a repeat, the deletion or insertion that's used may not be the one that was asked for.
-pub live indel: Indel? = if @asked is some(:indel(wanted)) { settle(moth, wanted) } else { none }
-pub live change: Change? = if @indel is some(used) { Change.indel(used) } else { @asked }
-pub live is_moved = @change != @asked
+// In a repeat, the deletion or insertion that's used may not be the one that was wanted.
+pub live change: Change? = if @wanted is some(:indel(indel)) {
+  Change.indel(settle(moth, indel))
+} else {
+  @wanted
+}
+
+pub live is_moved = @change != @wanted
 
 // The gene whose versions get a card and a verdict.
-pub live gene = gene_for(@letter, @asked)
+pub live gene = gene_for(@letter, @wanted)
 
-fn asked_at(chosen: Letter?) -> Change? {
-  Letter { position, request, asked_on, .. } = try chosen
-  request.change(moth.dna, position, asked_on)
+fn wanted_at(chosen: Letter?) -> Change? {
+  Letter { position, asked, .. } = try chosen
+  Asked { request, strand } = try asked
+  request.change(moth.dna, position, strand)
 }
 
 fn gene_for(chosen: Letter?, wanted: Change?) -> Gene? {
-  if wanted is some(:indel(made)) and gene_touched(moth, made) is some(found) { return found }
+  if wanted is some(:indel(indel)) and gene_touched(moth, indel) is some(found) { return found }
   moth.gene_at((try chosen).position)
 }
 
@@ -39,17 +46,18 @@ pub fn base_at(strand: Strand, position: Position) -> Base {
   @change?.letter(moth.dna, strand, position) else moth.dna.letter(strand, position)
 }
 
+// Whether the chosen letter now reads as `base`, with no letters deleted or inserted.
+pub fn stands_as(base: Base) -> Bool {
+  chosen = @letter else return false
+  @change is not some(:indel(_)) and base_at(chosen.strand, chosen.position) == base
+}
+
 // Without a strand, this takes the one that the gene there reads. Choosing the changed letter
 // again, or its partner, keeps the change.
 pub fn choose(position: Position, strand: Strand? = none) {
   side = strand else moth.gene_at(position)?.strand() else Strand.forward
-  if @indel is not none and edit @letter is some(chosen) and chosen.position == position {
-    chosen.strand = side
-    return
-  }
-
-  request = Request.swap(base_at(side, position))
-  @letter = Letter { position, strand: side, request, asked_on: side }
+  asked = if @letter?.position == position { @letter?.asked } else { none }
+  @letter = Letter { position, strand: side, asked }
 }
 
 pub fn visit(position: Position) {
@@ -57,18 +65,20 @@ pub fn visit(position: Position) {
   camera.show_letter(position)
 }
 
-pub fn change_to(base: Base) { make(:swap(base)) }
-
-// If it's refused, the change that was made before stays.
+// Makes a change at the chosen letter, in place of any earlier one. Swapping in the usual letter
+// leaves no change. Only a deletion can be refused, and then the earlier change stays.
 pub fn ask_for(request: Request) {
-  chosen = @letter else return
-  if not request.fits(chosen.position, chosen.strand) { fail Refusal.past_the_end }
-  make(request)
+  Letter { position, strand, .. } = @letter else return
+  if not request.fits(position, strand) { fail Refusal.past_the_end }
+  if request is :swap(base) and stands_as(base) { return }
+  asked = request.change(moth.dna, position, strand).map(_ => Asked { request, strand })
+  @letter = Letter { position, strand, asked }
 }
 
-fn make(request: Request) {
-  chosen = @letter else return
-  @letter = Letter { ..chosen, request, asked_on: chosen.strand }
+// Chooses a letter of a gene, and makes a change that lies within that gene.
+pub fn ask_at(position: Position, request: Request) {
+  choose(position)
+  ask_for(request) catch _ { panic("a change within a gene stays on the chromosome") }
 }
 
 pub fn clear() { @letter = none }

@@ -16,7 +16,7 @@ const margin = 4.0
 pub type Tray { pub readonly x: F64, whole: Across, count: Int }
 
 // There's one while the place of an insertion is in view. All of it stays on the screen.
-pub live tray: Tray? = if choice.indel is some(indel) and indel.is_insertion() {
+pub live tray: Tray? = if choice.change is some(:indel(indel)) and indel.is_insertion() {
   lay_out(camera.frame.x_of(indel.start), indel.size(), camera.width)
 } else {
   none
@@ -44,7 +44,7 @@ pub fn is_on_tray(x: F64, y: F64) -> Bool {
 }
 
 pub view IndelMarks() {
-  indel = choice.indel else return
+  some(:indel(indel)) = choice.change else return
 
   if not indel.is_insertion() {
     <Deleted span={Span { start: indel.start, end: indel.end }}/>

@@ -52,7 +52,7 @@ pub fn press(event: KeyEvent) {
     :next => show(moth.genes.first_where(gene => gene.extent().start > camera.middle))
     :choose if tape.is_out => tape.put_end_at(camera.width / 2.0)
     :choose => choice.visit(camera.middle)
-    :change(base) => choice.change_to(base)
+    :change(base) => choice.ask_for(:swap(base))
     :shrink => camera.shrink_gaps(not camera.is_shrunk)
     :measure => tape.toggle()
     :clear => if tape.is_out { tape.toggle() } else { choice.clear() }

@@ -9,7 +9,7 @@ pub const ruler_bottom = 32.0
 pub const strand_height = 22.0
 
 // Inserted letters get a row below the strands, and their triplets get one in each lane.
-live is_inserting = choice.indel is some(indel) and indel.is_insertion()
+live is_inserting = choice.change is some(:indel(indel)) and indel.is_insertion()
 pub live raised_height = if @is_inserting { 26.0 } else { 0.0 }
 pub live lanes_top = if @is_inserting { 134.0 } else { 94.0 }
 pub live lane_height = 50.0 + @raised_height

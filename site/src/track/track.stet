@@ -71,7 +71,7 @@ fn tap_letter(position: Position, y: F64) {
   if camera.detail != :letters or camera.frame.is_shrunk(position) {
     camera.show_letter(position)
   } else if square is some(base) and moth.gene_at(position) is not none {
-    choice.change_to(base)
+    choice.ask_for(:swap(base))
   }
 }
 
