@@ -1,6 +1,6 @@
 import ./helpers { at, deletion, insertion, model_protein, sample, small_gene, written }
 import ./invent { moth }
-import ./report { explain }
+import ./wording { explain }
 
 // Changes the letter at `index` of the small gene, and checks that both strands agree.
 fn try_change(index: Int, to: Base) -> (Text, Verdict) {

@@ -6,9 +6,10 @@ import ./chromosome { Chromosome, Gene }
 import ./helpers { chromosome_of, letters, model_protein, written }
 import ./invent { moth }
 import ./repeats { settle }
-import ./report { Report, explain }
+import ./report { Report }
 import ./request { Count, Insert, Request }
 import ./span { Span }
+import ./wording { explain }
 
 // The text goes on for this many letters on each side of the gene.
 const margin = 120

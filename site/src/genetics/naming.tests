@@ -1,11 +1,11 @@
 import ./bases { Strand }
 import ./change { Swap }
+import ./chromosome { Gene }
 import ./helpers { at, deletion, insertion, sample, small_gene }
 import ./invent { moth }
 import ./repeats { settle }
-import ./report { describe_place, telling_letter }
 import ./search { search }
-import ./chromosome { Gene }
+import ./wording { describe_place, telling_letter }
 
 // In the small gene, c.1 to c.5 are at indexes 2 to 6, c.6 to c.10 at 13 to 17, and c.11 to c.15
 // at 23 to 27.

@@ -4,8 +4,9 @@ import ../genetics/chromosome { Gene }
 import ../genetics/code { amino_at }
 import ../genetics/invent { moth }
 import ../genetics/naming { name_of }
-import ../genetics/report { Report, describe_place, explain, telling_letter }
+import ../genetics/report { Report }
 import ../genetics/version { Version, triplet_of }
+import ../genetics/wording { describe_length, describe_place, explain, telling_letter }
 import ../state/choice
 
 pub view Outcome(gene: Gene, version: Version, chosen: Int) {
@@ -38,7 +39,7 @@ pub view Outcome(gene: Gene, version: Version, chosen: Int) {
       <p class="reason">{explain(moth.dna, version, change)}</p>
     }
     <footer>
-      <ProteinBar report={@report}/><span class="length muted">{@report.length()}</span>
+      <ProteinBar report={@report}/><span class="length muted">{describe_length(@report)}</span>
     </footer>
   </article>
 }

@@ -4,6 +4,7 @@ import ../genetics/invent { moth }
 import ../genetics/message { Spot }
 import ../genetics/report { Report }
 import ../genetics/version { Version }
+import ../genetics/wording { describe_length }
 import ../state/camera
 import ../state/choice
 
@@ -69,7 +70,7 @@ view Protein(version: Version) {
 
   <section class="protein {version.strand().name}">
     <h3>
-      {version.name} " " <small class="muted">{@report.length()}</small>
+      {version.name} " " <small class="muted">{describe_length(@report)}</small>
       if @report.verdict != :unchanged {
         <small class="tally muted">
           "{kept} kept, {@report.after.size - kept} new, {@report.before.size - kept} struck out"

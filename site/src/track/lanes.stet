@@ -5,6 +5,7 @@ import ../genetics/invent { moth }
 import ../genetics/report { Report }
 import ../genetics/span { Position, Span }
 import ../genetics/version { Version, triplet_of }
+import ../genetics/wording { describe_length }
 import ../layout/tiles { Tile, tiles }
 import ../state/camera
 import ../state/choice
@@ -72,7 +73,7 @@ view Pieces(version: Version, report: Report?) {
 view Heading(version: Version, report: Report?) {
   whole = across(camera.frame, version.exons.extent())
   room = Across { left: max(whole.left, 12.0), right: min(whole.right, camera.width) }
-  length = report?.length() else "{version.protein_size()} amino acids"
+  length = report.map(describe_length) else "{version.protein_size()} amino acids"
   names: List<Text> = ["{version.name} {version.strand().arrow} {length}", "{version.name}"]
 
   <text class="name" x={room.left} y="12">
