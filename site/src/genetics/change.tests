@@ -1,5 +1,6 @@
 import ./helpers { at, deletion, insertion, model_protein, sample, small_gene, written }
 import ./invent { moth }
+import ./report { Report }
 import ./wording { explain }
 
 // Changes the letter at `index` of the small gene, and checks that both strands agree.
@@ -254,12 +255,12 @@ fn check_with_model(dna: Dna, version: Version, is_chosen: fn(Int) -> Bool) {
         changed[i] = "{piece[..j]}{to.letter}{piece[j + 1..]}"
         after = model_reading(usual, changed)
         swap = Swap { position, to: strand.read(to) }
-        expect (position, to, written(Change.swap(swap).protein(dna, version)))
-          == (position, to, after.protein)
+        report = Report(dna, version, Change.swap(swap))
+        expect (position, to, written(report.after)) == (position, to, after.protein)
 
         verdict = swap.quick_verdict(dna, version)
         expect (position, to, verdict) == (position, to, model_verdict(before, after))
-        expect fits(explain(dna, version, :swap(swap)).cut(':').0, verdict)
+        expect fits(explain(dna, version, :swap(swap), report).cut(':').0, verdict)
       }
     }
   }

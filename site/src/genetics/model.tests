@@ -200,7 +200,7 @@ fn check(chromosome: Chromosome, gene: Gene, model: Model, asked: Edit) {
   expect (asked, change) == (asked, ask(chromosome, gene, model, made))
   for i, version in gene.versions {
     report = Report(chromosome.dna, version, change)
-    said = explain(chromosome.dna, version, change)
+    said = explain(chromosome.dna, version, change, report)
     card = Card {
       protein: written(report.after),
       verdict: report.verdict.label,

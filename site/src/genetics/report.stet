@@ -67,20 +67,30 @@ fn find_sources(
   })
 }
 
-// The indexes in the changed protein at which its new amino acids begin and end.
-pub fn Report.new_part(self) -> (Int, Int) {
-  sources = @sources[..@after.size]
-  from = sources.find_where(source => source.is_new()) else sources.size
-  (from, from + sources.count(source => source.is_new()))
+// The offset in the message just past the last letter that's read.
+fn Report.reading_end(self) -> Int {
+  // The claims about fading rest on this.
+  claim result - @lead == 3 * @sources.size
+
+  @lead + 3 * @sources.size
 }
 
-pub fn Report.kept_count(self) -> Int {
-  @sources[..@after.size].count(source => not source.is_new())
+pub fn Report.new_count(self) -> Int { @sources[..@after.size].count(source => source.is_new()) }
+
+pub fn Report.kept_count(self) -> Int { @after.size - @new_count() }
+
+// The number of usual amino acids that aren't kept.
+pub fn Report.lost_count(self) -> Int { @before.size - @kept_count() }
+
+// The indexes in the changed protein at which its new amino acids begin and end.
+pub fn Report.new_part(self) -> (Int, Int) {
+  from = @sources[..@after.size].find_where(source => source.is_new()) else @after.size
+  (from, from + @new_count())
 }
 
 // The number of the triplet in which the letter at an offset of the message is now read, if it is.
 pub fn Report.triplet_at(self, offset: Int) -> Int? {
-  if @lead <= offset < @lead + 3 * @sources.size { triplet_of(offset - @lead + 1) } else { none }
+  if @lead <= offset < @reading_end() { triplet_of(offset - @lead + 1) } else { none }
 }
 
 // The same for a letter of the chromosome.
@@ -114,16 +124,15 @@ pub fn Report.unread_part(self, version: Version) -> Span? {
   claim never panics except ["deep recursion"]
   claim if result is some(faded) {
     first = if version.strand() == :forward { faded.start } else { faded.last() }
-    version.exons.has(first) and @message.place_of(first) >= @lead + 3 * @sources.size
+    version.exons.has(first) and @message.place_of(first) >= @reading_end()
   }
 
   claim every coding in 1..=version.coding_size {
     position = version.to_chromosome(coding)
-    (result is some(faded) and faded.has(position))
-      or @message.place_of(position) < @lead + 3 * @sources.size
+    (result is some(faded) and faded.has(position)) or @message.place_of(position) < @reading_end()
   }
 
-  end = @lead + 3 * @sources.size
+  end = @reading_end()
   for coding in 1..=version.coding_size {
     position = version.to_chromosome(coding)
     if @message.place_of(position) >= end {

@@ -85,12 +85,10 @@ test "every change to a splice signal or a stop says where reading ends, if the 
     for position in signals + version.triplet_positions(before.size + 1) {
       for to in Base.all {
         swap = Swap { position, to }
-        said = explain(moth.dna, version, :swap(swap))
+        report = Report(moth.dna, version, Change.swap(swap))
+        said = explain(moth.dna, version, :swap(swap), report)
         expect (swap, said.cut_text(". ").1 else "")
-          == (
-            swap,
-            model_ending(version, position, before, Change.swap(swap).protein(moth.dna, version)),
-          )
+          == (swap, model_ending(version, position, before, report.after))
       }
     }
   }

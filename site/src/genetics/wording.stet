@@ -28,18 +28,32 @@ pub fn describe_place(gene: Gene, version: Version, position: Int) -> Text {
   }
 }
 
-// The letter that best tells where a deletion or an insertion is in a version. That's the deleted
-// letter that matters most, or the neighbor whose part of the version the inserted letters join.
+// The letter that best tells where a deletion or an insertion is in a version. In a tie, it's the
+// one that's read first.
 pub fn telling_letter(version: Version, indel: Indel) -> Int {
-  var letters = List.filled_by(indel.end - indel.start, i => indel.start + i)
-  if indel.is_insertion() { letters = [indel.start - 1, indel.start] }
-  if indel.joins(version.exons) { letters.retain(position => version.exons.has(position)) }
-  if version.strand() == :reverse { letters.reverse() }
-  sign = if indel.is_insertion() { 1 } else { -1 }
-  letters.min_by(position => sign * weight(version.role_of(position))) else panic("it has a letter")
+  if indel.is_insertion() { host_letter(version, indel) } else { worst_loss(version, indel) }
 }
 
-fn weight(role: Role) -> Int {
+// The deleted letter that matters most.
+fn worst_loss(version: Version, deletion: Indel) -> Int {
+  deleted = in_reading_order(version, deletion.start, deletion.end)
+  deleted.max_by(position => importance(version.role_of(position))) else panic("it takes a letter")
+}
+
+// The neighbor whose part of the version the inserted letters join. An exon takes those between it
+// and a gap. Where any other two parts meet, they go to the one that matters less.
+fn host_letter(version: Version, insertion: Indel) -> Int {
+  var neighbors = in_reading_order(version, insertion.start - 1, insertion.start + 1)
+  if insertion.joins(version.exons) { neighbors.retain(position => version.exons.has(position)) }
+  neighbors.min_by(position => importance(version.role_of(position))) else panic("one is left")
+}
+
+fn in_reading_order(version: Version, start: Int, end: Int) -> List<Int> {
+  positions = List.filled_by(end - start, i => start + i)
+  if version.strand() == :forward { positions } else { positions.reversed() }
+}
+
+fn importance(role: Role) -> Int {
   match role {
     :outside => 0
     :in_gap => 1
@@ -49,11 +63,12 @@ fn weight(role: Role) -> Int {
   }
 }
 
-// Why the protein comes out as it does. It begins with the textbook's word for that.
-pub fn explain(dna: Dna, version: Version, change: Change) -> Text {
+// Why the protein comes out as it does, given the change's report. It begins with the textbook's
+// word for that.
+pub fn explain(dna: Dna, version: Version, change: Change, report: Report) -> Text {
   match change {
-    :swap(swap) => explain_swap(dna, version, swap)
-    :indel(indel) => explain_indel(version, indel, Report(dna, version, copy change))
+    :swap(swap) => explain_swap(dna, version, swap, report)
+    :indel(indel) => explain_indel(version, indel, report)
   }
 }
 
@@ -63,24 +78,20 @@ fn splice_site_lost(size: Int) -> Text {
   "Splice site lost: the gap's {size.with_commas()} letters stay in the message."
 }
 
-fn explain_swap(dna: Dna, version: Version, swap: Swap) -> Text {
+fn explain_swap(dna: Dna, version: Version, swap: Swap, report: Report) -> Text {
   match version.role_of(swap.position) {
     :outside => "Outside: this version doesn't reach the letter."
     :in_gap => "Intronic: the letter is cut out with the rest of its gap."
     :before_start | :after_stop => "Untranslated: the letter is in the message, but isn't read."
     :splice_signal(gap) => {
       reason = splice_site_lost(version.exons.gaps()[gap].size())
-      with_ending(reason, version, Report(dna, version, Change.swap(swap)))
+      with_ending(reason, version, report)
     }
     :coding(coding) => {
       number = triplet_of(coding)
       was = version.amino(dna, number)
       reason = explain_triplet(number, was, swap.amino(dna, version, number))
-      if was == :stop {
-        with_ending(reason, version, Report(dna, version, Change.swap(swap)))
-      } else {
-        reason
-      }
+      if was == :stop { with_ending(reason, version, report) } else { reason }
     }
   }
 }
@@ -140,8 +151,7 @@ fn with_ending(reason: Str, version: Version, report: Report) -> Text {
     some(stop) => "Reading ends at {describe_stop(version, stop.spot)}."
   }
 
-  kept = report.kept_count()
-  "{reason} Amino acids: {kept} kept, {report.after.size - kept} new. {ending}"
+  "{reason} Amino acids: {report.kept_count()} kept, {report.new_count()} new. {ending}"
 }
 
 fn describe_stop(version: Version, spot: Spot) -> Text {

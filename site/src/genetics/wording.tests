@@ -9,7 +9,7 @@ fn read_out(index: Int, to: Base) -> List<Text> {
   (from, until) = report.new_part()
   [
     describe_place(gene, version, swap.position),
-    explain(dna, version, :swap(swap)),
+    explain(dna, version, :swap(swap), report),
     "{describe_length(report)}, new {from}..{until}",
   ]
 }

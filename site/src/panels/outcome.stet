@@ -36,7 +36,7 @@ pub view Outcome(gene: Gene, version: Version, chosen: Int) {
       <Triplets version={version} number={triplet_of(coding)} chosen={position}/>
     }
     if choice.change is some(change) {
-      <p class="reason">{explain(moth.dna, version, change)}</p>
+      <p class="reason">{explain(moth.dna, version, change, @report)}</p>
     }
     <footer>
       <ProteinBar report={@report}/><span class="length muted">{describe_length(@report)}</span>
@@ -84,7 +84,7 @@ view ProteinBar(report: Report) {
       <i class="kept" style.flex-grow={report.after.size - until}></i>
     }
     if report.verdict == :cut_short {
-      <i class="lost" style.flex-grow={report.before.size - report.kept_count()}></i>
+      <i class="lost" style.flex-grow={report.lost_count()}></i>
     }
   </div>
 }

@@ -63,18 +63,18 @@ pub view Proteins() {
   for version in @gene.versions key version.name { <Protein version={version}/> }
 }
 
+fn tally(report: Report) -> Text {
+  "{report.kept_count()} kept, {report.new_count()} new, {report.lost_count()} struck out"
+}
+
 view Protein(version: Version) {
   live report = Report(moth.dna, version, choice.change)
-
-  kept = @report.kept_count()
 
   <section class="protein {version.strand().name}">
     <h3>
       {version.name} " " <small class="muted">{describe_length(@report)}</small>
       if @report.verdict != :unchanged {
-        <small class="tally muted">
-          "{kept} kept, {@report.after.size - kept} new, {@report.before.size - kept} struck out"
-        </small>
+        <small class="tally muted">{tally(@report)}</small>
       }
     </h3>
     <div class="beads">
