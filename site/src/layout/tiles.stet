@@ -17,3 +17,17 @@ pub fn tiles(positions: [Position], triplet_on: fn(Int) -> Int?) -> List<Tile> {
 
   found
 }
+
+// Each run of positions that lie together. The positions must be in order.
+pub fn runs(positions: [Position]) -> List<Span> {
+  var found = List<Span>()
+  for position in positions {
+    if found.last()?.end == position {
+      found[found.size - 1].end += 1
+    } else {
+      found.push(Span.at(position))
+    }
+  }
+
+  found
+}

@@ -29,12 +29,12 @@ fn lay_out(x: F64, count: Int, track_width: F64) -> Tray? {
   Tray { x, whole: Across { left, right: left + width }, count }
 }
 
-// Its columns count from 1, at the left.
-pub fn Tray.across(self, columns: Span) -> Across {
+// Each inserted letter has a column. They count from 0, at the left.
+pub fn Tray.column(self, index: Int) -> Across {
   each_width = @whole.width() / F64(@count)
   Across {
-    left: @whole.left + F64(columns.start - 1) * each_width,
-    right: @whole.left + F64(columns.last()) * each_width,
+    left: @whole.left + F64(index) * each_width,
+    right: @whole.left + F64(index + 1) * each_width,
   }
 }
 
@@ -74,7 +74,7 @@ view Inserted(indel: Indel, shown: Tray) {
       top = tray_top + F64(row) * row_height
       <g class="{strand.name}">
         for i, letter in indel.letters key i {
-          (base, place) = (strand.read(letter), shown.across(Span.at(i + 1)))
+          (base, place) = (strand.read(letter), shown.column(i))
           <g class="letter base-{base.name}">
             <Bar place={place} top={top} tall={row_height} rx="3"/>
             <text x={place.middle()} y={top + 13.5}>{base.letter}</text>

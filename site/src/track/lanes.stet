@@ -1,18 +1,18 @@
 // Each version of a gene has a lane, where its exons are boxes on a line.
-import ../genetics/change { Change }
 import ../genetics/code { Amino }
 import ../genetics/invent { moth }
 import ../genetics/report { Report }
-import ../genetics/span { Position, Span }
+import ../genetics/span { Span }
 import ../genetics/version { Version, triplet_of }
 import ../genetics/wording { describe_length }
-import ../layout/tiles { Tile, tiles }
+import ../layout/tiles { runs, tiles }
 import ../state/camera
 import ../state/choice
 import ./indels { Tray }
 import ./shapes { Across, Bar, Label, across }
 
-// These are measured from the top of a lane.
+// A lane has two rows of boxes. The raised row, for the triplets of inserted letters, is at the top
+// of the lane. The main row is lower by `shapes.raised_height`. These are measured within a row.
 const box_top = 18.0
 const box_height = 24.0
 const line_y = 30.0
@@ -29,19 +29,33 @@ pub view Lanes() {
   }
 }
 
-view Lane(version: Version) {
-  live change = change_to_gene(version)
-  live report: Report? = if @change is none { none } else { Report(moth.dna, version, @change) }
+fn is_changed(version: Version) -> Bool {
+  choice.change is not none
+    and choice.gene is some(gene)
+    and gene.extent().overlaps(version.exons.extent())
+}
 
-  <Heading version={version} report={@report}/>
-  <g transform="translate(0 {shapes.raised_height})">
-    <Pieces version={version} report={@report}/>
-    if not camera.letters.is_empty() { <Triplets version={version} change={@change}/> }
-  </g>
+// All that a lane shows of a change comes from this.
+fn report_on(version: Version) -> Report {
+  Report(moth.dna, version, if is_changed(version) { choice.change } else { none })
+}
+
+view Lane(version: Version) {
+  // From afar, a lane with no change never reads this, so it isn't worked out.
+  live report = report_on(version)
+  live changed: Report? = if is_changed(version) { @report } else { none }
+
+  <Heading version={version} report={@changed}/>
+  <MainRow><Pieces version={version} report={@changed}/></MainRow>
+  if not camera.letters.is_empty() { <Triplets version={version} report={@report}/> }
+}
+
+view MainRow(children: view()) {
+  <g transform="translate(0 {shapes.raised_height})">children()</g>
 }
 
 view Pieces(version: Version, report: Report?) {
-  live new_runs = tiles(report?.new_letters() else [], _ => 0)
+  live new_runs = runs(report?.new_letters() else [])
   live unread = report?.unread_part(version)
 
   for index, gap in version.exons.gaps() key index {
@@ -56,11 +70,11 @@ view Pieces(version: Version, report: Report?) {
   }
 
   // These show how far the new reading goes from afar, or in a gap that's shrunk.
-  for run in @new_runs key run.span.start {
-    if run.span.overlaps(camera.visible) {
+  for run in @new_runs key run.start {
+    if run.overlaps(camera.visible) {
       <Bar
         class="new-run"
-        place={across(camera.frame, run.span)}
+        place={across(camera.frame, run)}
         top={box_top}
         tall={box_height}
         rx="3"
@@ -84,11 +98,6 @@ view Heading(version: Version, report: Report?) {
       {room.fitting(names)}
     }
   </text>
-}
-
-fn change_to_gene(version: Version) -> Change? {
-  gene = try choice.gene
-  if gene.extent().overlaps(version.exons.extent()) { choice.change } else { none }
 }
 
 // A gap shows its true length, and arrowheads that point the way of reading.
@@ -159,32 +168,58 @@ fn unread_on(version: Version, report: Report, position: Int) -> Int? {
 }
 
 // The triplets as they're now read, and then the usual ones that reading never reaches.
-view Triplets(version: Version, change: Change?) {
-  live report = Report(moth.dna, version, change)
-  live faces = read_faces(@report)
+view Triplets(version: Version, report: Report) {
+  live faces = read_faces(report)
 
   // This comes first, so that its line goes behind the label of a triplet that it falls within.
-  if indels.tray is some(tray) { <Raised report={@report} faces={@faces} tray={tray}/> }
-  for tile in tiles(camera.letters, position => @report.triplet_on(position)) key tile.span.start {
-    <Triplet face={@faces[tile.number - 1]} place={across(camera.frame, tile.span)}/>
+  if indels.tray is some(tray) {
+    <RaisedRow report={report} faces={@faces} tray={tray}/>
   }
-  if change is none { return }
-
-  unread = tiles(camera.letters, position => unread_on(version, @report, position))
-
-  for tile in unread key tile.span.start {
-    <Triplet face={unread_face(version, tile.number)} place={across(camera.frame, tile.span)}/>
-  }
+  <MainRow>
+    for tile in tiles(camera.letters, position => report.triplet_on(position)) key tile.span.start {
+      <Triplet face={@faces[tile.number - 1]} place={across(camera.frame, tile.span)}/>
+    }
+    if is_changed(version) {
+      unread = tiles(camera.letters, position => unread_on(version, report, position))
+      for tile in unread key tile.span.start {
+        <Triplet face={unread_face(version, tile.number)} place={across(camera.frame, tile.span)}/>
+      }
+    }
+  </MainRow>
 }
 
-// The triplets of inserted letters, whose spans are columns of the tray.
-fn raised_tiles(report: Report) -> List<Tile> {
+// A triplet that has inserted letters is drawn in line with their columns in the tray.
+data Raised { key number: Int, place: Across }
+
+// These go from left to right.
+fn raised_triplets(report: Report, tray: Tray) -> List<Raised> {
   message = report.message
   count = message.inserted.size
-  tiles(List.filled_by(count, i => Position(i + 1)), column => {
-    index = if message.joined.strand == :forward { column - 1 } else { count - column }
-    report.triplet_at(message.at + index)
-  })
+  var found = List<Raised>()
+  for column in 0..count {
+    index = if message.joined.strand == :forward { column } else { count - 1 - column }
+    number = report.triplet_at(message.at + index) else continue
+    place = tray.column(column)
+    if found.last()?.number == number {
+      found[found.size - 1].place.right = place.right
+    } else {
+      found.push(Raised { number, place })
+    }
+  }
+
+  found
+}
+
+view RaisedRow(report: Report, faces: [Face], tray: Tray) {
+  found = raised_triplets(report, tray)
+
+  if found.is_empty() { return }
+  <g class="raised">
+    for raised in found {
+      <Triplet face={faces[raised.number - 1]} place={raised.place}/>
+    }
+    <path d="M{tray.x} {box_top + box_height}v{shapes.raised_height + 4.0}"/>
+  </g>
 }
 
 pub fn is_on_raised_triplet(x: F64, y: F64) -> Bool {
@@ -192,25 +227,11 @@ pub fn is_on_raised_triplet(x: F64, y: F64) -> Bool {
   if camera.letters.is_empty() { return false }
   for index, version in gene.versions {
     if 0.0 <= y - lane_top(index) - box_top <= box_height {
-      found = raised_tiles(Report(moth.dna, version, choice.change))
-      return found.any(tile => tray.across(tile.span).has(x))
+      return raised_triplets(report_on(version), tray).any(raised => raised.place.has(x))
     }
   }
 
   false
-}
-
-// The triplets of inserted letters are raised above the lane, in line with those letters.
-view Raised(report: Report, faces: [Face], tray: Tray) {
-  found = raised_tiles(report)
-
-  if found.is_empty() { return }
-  <g class="raised" transform="translate(0 {-shapes.raised_height})">
-    for tile in found key tile.span.start {
-      <Triplet face={faces[tile.number - 1]} place={tray.across(tile.span)}/>
-    }
-    <path d="M{tray.x} {box_top + box_height}v{shapes.raised_height + 4.0}"/>
-  </g>
 }
 
 view Triplet(face: Face, place: Across) {
