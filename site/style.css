@@ -43,7 +43,7 @@ html, body { background: var(--paper); }
 .finder [role="option"] { flex-wrap: wrap; row-gap: 0; padding-block: 4px; }
 .finder [role="option"] b { white-space: normal; overflow-wrap: anywhere; }
 
-.bench { --background: var(--paper); isolation: isolate; padding: 4px var(--gutter) 16px; }
+.bench { --background: var(--paper); padding: 4px var(--gutter) 16px; }
 .bench [role="tabpanel"] { margin: 0; padding-top: 14px; }
 
 .unchanged { --verdict: light-dark(#55677d, #9fb0c6); }

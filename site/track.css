@@ -1,6 +1,4 @@
 #track {
-  position: relative;
-  z-index: 2;
   display: block;
   width: 100%;
   background: var(--sheet);
@@ -19,8 +17,6 @@
   /* Chromium rings an SVG that has the focus even after a click. */
   &:focus:not(:focus-visible) { outline: none; }
 }
-
-.click-shield { position: fixed; z-index: 1; user-select: none; }
 
 .ruler {
   line { stroke: var(--rule); }

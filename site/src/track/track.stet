@@ -19,14 +19,13 @@ import ./strands { Strands }
 import ./what_if { WhatIf }
 
 var pointers = gestures.Pointers.new()
-var is_second_click = false
 
 fn follow(motion: gestures.Motion, scale: F64) {
   camera.move(motion.x * scale, motion.dx * scale, motion.scale)
 }
 
 fn press(event: PointerEvent) {
-  @is_second_click = clicks.is_second(event)
+  clicks.press(event)
   @pointers.press(event)
 }
 
@@ -38,11 +37,9 @@ fn move(event: PointerEvent) {
 
 fn lift(event: PointerEvent) {
   if not @pointers.lift(event) { return }
-  if not tape.is_out {
-    clicks.remember(event)
-    if @is_second_click { return }
-  }
 
+  // Measure takes both halves of a double click.
+  if not tape.is_out and not clicks.release(event) { return }
   scale = camera.units_per_pixel(event)
   tap(event.x * scale, event.y * scale)
 }
