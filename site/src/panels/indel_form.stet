@@ -1,7 +1,7 @@
 // The fields that delete or insert letters at the chosen one, and a line that says what was done.
 import ../genetics/bases { Strand, spell }
 import ../genetics/indel { Indel }
-import ../genetics/request { Refusal, read_deletion, read_insertion }
+import ../genetics/request { Refusal, read_insertion }
 import ../genetics/span { Position }
 import ../state/camera
 import ../state/choice { Letter }
@@ -31,7 +31,7 @@ pub view IndelForm(letter: Letter) {
 
   fn delete() {
     @refusal = none
-    choice.ask_for(read_deletion(@count)) catch refused { @refusal = refused }
+    choice.ask_for(letter.deletion(@count)) catch refused { @refusal = refused }
   }
 
   fn insert() {

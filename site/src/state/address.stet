@@ -2,7 +2,7 @@
 import browser
 import router
 import ../genetics/bases { Base, Strand, spell }
-import ../genetics/request { read_deletion, read_insertion }
+import ../genetics/request { read_insertion }
 import ../genetics/span { Span, read_position }
 import ../layout/frame { Stretch }
 import ./camera
@@ -48,9 +48,10 @@ fn restore() {
 }
 
 fn restore_change() {
+  chosen = choice.letter else return
   match (router.query("to"), router.query("del"), router.query("ins")) {
     (some(name), none, none) => choice.ask_for(:swap(Base.from_name(name) else return))
-    (none, some(count), none) => choice.ask_for(read_deletion(count))
+    (none, some(count), none) => choice.ask_for(chosen.deletion(count))
     (none, none, some(letters)) => choice.ask_for(read_insertion(letters))
     else => {}
   }

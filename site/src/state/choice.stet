@@ -4,7 +4,7 @@ import ../genetics/change { Change }
 import ../genetics/chromosome { Gene }
 import ../genetics/invent { moth }
 import ../genetics/repeats { gene_touched, settle }
-import ../genetics/request { Refusal, Request }
+import ../genetics/request { Refusal, Request, read_deletion }
 import ../genetics/span { Position }
 import ./camera
 
@@ -13,6 +13,13 @@ pub data Asked { request: Request, strand: Strand }
 
 // `asked` is none while there's no change.
 pub data Letter { position: Position, strand: Strand, asked: Asked? = none }
+
+// Reads how many letters to delete from here. No other request can run off the chromosome.
+pub fn Letter.deletion(self, count: Str) -> Request {
+  request = read_deletion(count)
+  if not request.fits(@position, @strand) { fail Refusal.past_the_end }
+  request
+}
 
 pub var letter: Letter? = none
 
@@ -66,19 +73,18 @@ pub fn visit(position: Position) {
 }
 
 // Makes a change at the chosen letter, in place of any earlier one. Swapping in the usual letter
-// leaves no change. Only a deletion can be refused, and then the earlier change stays.
+// leaves no change.
 pub fn ask_for(request: Request) {
   Letter { position, strand, .. } = @letter else return
-  if not request.fits(position, strand) { fail Refusal.past_the_end }
   if request is :swap(base) and stands_as(base) { return }
   asked = request.change(moth.dna, position, strand).map(_ => Asked { request, strand })
   @letter = Letter { position, strand, asked }
 }
 
-// Chooses a letter of a gene, and makes a change that lies within that gene.
+// This goes along the strand that the gene there reads.
 pub fn ask_at(position: Position, request: Request) {
   choose(position)
-  ask_for(request) catch _ { panic("a change within a gene stays on the chromosome") }
+  ask_for(request)
 }
 
 pub fn clear() { @letter = none }
