@@ -9,8 +9,14 @@ import ./camera
 import ./choice { Asked, Letter }
 
 // A browser ignores a page that changes its address too often, as a key that's held down would. So
-// saves are this far apart on average, and only wait once they've run a second ahead of that.
-const time_between_saves = 60ms
+// each quick save owes this much time, which is paid off as the clock runs.
+const owed_for_a_save = 60ms
+
+// A save waits only for what's owed beyond this, so a short burst doesn't wait at all.
+const most_owed = 1s
+
+// The view is at rest once it hasn't moved for this long.
+const rest_time = 200ms
 
 live link = link_to(camera.destination, camera.is_shrunk, choice.letter)
 
@@ -66,25 +72,29 @@ fn save() -> Bool {
 
 // This draws nothing, and keeps the address up to date for as long as it's on the page.
 pub view Keeper() {
-  var next_save = Clock.monotonic()
+  var paid_off_at = Clock.monotonic()
 
   // This comes first, so that the address is read before it's overwritten.
   task open { restore() }
 
-  task save_at_once {
+  // The address has the chosen letter, its change and a flight's end within a tenth of a second,
+  // even while the view is moving.
+  task save_quickly {
     restart on choice.letter, camera.flights_begun
 
-    pause = @next_save - Clock.monotonic() - 1s
-    if pause > 0ms { await sleep(pause) }
-    _ = save()
-    @next_save = max(@next_save, Clock.monotonic()) + time_between_saves
+    owed = @paid_off_at - Clock.monotonic()
+    if owed > most_owed { await sleep(owed - most_owed) }
+    _ = save()  // If it's refused, `save_at_rest` tries again.
+    @paid_off_at = max(@paid_off_at, Clock.monotonic()) + owed_for_a_save
   }
 
+  // The address has everything else, such as a drag, a pinch or the switch, once the view is at
+  // rest. This goes on trying until the browser takes it.
   task save_at_rest {
     restart on @link
 
     loop {
-      await sleep(200ms)
+      await sleep(rest_time)
       if save() { return }
     }
   }

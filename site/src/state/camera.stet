@@ -13,10 +13,12 @@ const first_view = Stretch.around(moth.gene_named("GLOW6").extent())
 
 pub var stretch = first_view
 var flight_target = first_view
-pub var flights_begun = 0
 pub var is_shrunk = false
 pub var shrunk_by = 0.0  // This slides between 0 and 1 after the switch is flipped.
 var window_width = Window.size().0
+
+// This is only here to wake `save_quickly` in address.stet whenever a flight begins.
+pub var flights_begun = 0
 
 live settled_shrunk_by = if @is_shrunk { 1.0 } else { 0.0 }
 live settled_axis = Frozen.of(shrink(folds, @settled_shrunk_by))
