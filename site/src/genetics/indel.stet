@@ -72,8 +72,13 @@ pub fn Indel.breaks_stop(self, version: Version) -> Bool {
   @breaks_triplet(version, version.protein_size() + 1)
 }
 
+// Whether any gap stays in the message, because one of its splice signals is broken.
+pub fn Indel.leaves_a_gap_in(self, version: Version) -> Bool {
+  @splice(version.exons) != version.exons
+}
+
 pub fn Indel.breaks_anything(self, version: Version) -> Bool {
-  @splice(version.exons) != version.exons or @breaks_triplet(version, 1) or @breaks_stop(version)
+  @leaves_a_gap_in(version) or @breaks_triplet(version, 1) or @breaks_stop(version)
 }
 
 // The pieces that are joined into the message, which include each gap whose signal is broken.

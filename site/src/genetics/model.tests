@@ -5,7 +5,7 @@ import ./change { Change }
 import ./chromosome { Chromosome, Gene }
 import ./helpers { chromosome_of, letters, model_protein, written }
 import ./invent { moth }
-import ./repeats { settle }
+import ./repeats { stand_in }
 import ./report { Report }
 import ./request { Count, Insert, Request }
 import ./span { Span }
@@ -96,7 +96,7 @@ fn breaks(joined: Joined, made: Edit, triplet: [Int]) -> Bool {
 
 fn Plan.stop(self) -> [Int] { @coding[@coding.size - 3..] }
 
-fn model_settle(model: Model, asked: Edit) -> Edit {
+fn model_stand_in(model: Model, asked: Edit) -> Edit {
   text = model.text
   changed = "{text[..asked.at]}{asked.added}{text[asked.at + asked.cut..]}"
   var alike = List<Edit>()
@@ -194,9 +194,9 @@ fn ask(chromosome: Chromosome, gene: Gene, model: Model, wanted: Edit) -> Change
 }
 
 fn check(chromosome: Chromosome, gene: Gene, model: Model, asked: Edit) {
-  made = model_settle(model, asked)
+  made = model_stand_in(model, asked)
   :indel(indel) = ask(chromosome, gene, model, asked) else panic("it's no swap")
-  change = Change.indel(settle(chromosome, indel))
+  change = Change.indel(stand_in(chromosome, indel))
   expect (asked, change) == (asked, ask(chromosome, gene, model, made))
   for i, version in gene.versions {
     report = Report(chromosome.dna, version, change)

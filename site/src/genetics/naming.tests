@@ -3,7 +3,7 @@ import ./change { Swap }
 import ./chromosome { Gene }
 import ./helpers { at, deletion, insertion, sample, small_gene }
 import ./invent { moth }
-import ./repeats { settle }
+import ./repeats { stand_in }
 import ./search { search }
 import ./wording { describe_place, telling_letter }
 
@@ -82,7 +82,7 @@ test "a name reads back from its text" (
 // The change that's drawn when a student makes the request.
 fn drawn(request: Request, position: Int, strand: Strand) -> Change? {
   asked = try request.change(moth.dna, position, strand)
-  if asked is :indel(indel) { Change.indel(settle(moth, indel)) } else { asked }
+  if asked is :indel(indel) { Change.indel(stand_in(moth, indel)) } else { asked }
 }
 
 fn check_card(gene: Gene, version: Version, change: Change) {

@@ -10,6 +10,42 @@ import ./version { Version }
 
 part proofs/repeats
 
+// The one that's used in place of the one that was asked for. It moves only if one touches a gene.
+pub fn stand_in(chromosome: Chromosome, asked: Indel) -> Indel {
+  gene = gene_touched(chromosome, asked) else return asked
+  pick(gene, all_alike(chromosome.dna, asked))
+}
+
+// The rule for repeats. It picks the last, as the gene is read, that breaks nothing. Failing that,
+// it picks the last that breaks no splice signal, or else the last of all.
+fn pick(gene: Gene, alike: [Indel]) -> Indel {
+  require alike.size > 0
+  claim alike.has(result)
+
+  // Nobody is told that something broke, if the same chromosome can be spelled without that.
+  claim spares(gene, result) == any indel in alike { spares(gene, indel) }
+  claim spares_signals(gene, result) == any indel in alike { spares_signals(gene, indel) }
+
+  as_read: List<Indel> = if gene.strand() == :forward { copy alike } else { alike.reversed() }
+  as_read.last_where(indel => spares(gene, indel))
+    else as_read.last_where(indel => spares_signals(gene, indel))
+    else as_read[as_read.size - 1]
+}
+
+fn spares(gene: Gene, indel: Indel) -> Bool {
+  not gene.versions.any(version => indel.breaks_anything(version))
+}
+
+fn spares_signals(gene: Gene, indel: Indel) -> Bool {
+  not gene.versions.any(version => indel.leaves_a_gap_in(version))
+}
+
+// The gene that this touches, or that one which spells the same chromosome does.
+pub fn gene_touched(chromosome: Chromosome, indel: Indel) -> read Gene? {
+  alike = all_alike(chromosome.dna, indel)
+  chromosome.genes.first_where(gene => alike.any(other => other.touches(gene.extent())))
+}
+
 // The changed chromosome's forward strand, with its letters counted afresh from 1.
 fn spelled(dna: Dna, indel: Indel, count: Int) -> Base {
   beyond = count - indel.start
@@ -69,45 +105,4 @@ fn all_alike(dna: Dna, indel: Indel) -> List<Indel> {
   alike = List.filled_by(count, i => moved_to(dna, indel, first + i))
   prove alike[indel.start - first] == indel
   alike
-}
-
-// The gene that this touches, or that one which spells the same chromosome does.
-pub fn gene_touched(chromosome: Chromosome, indel: Indel) -> read Gene? {
-  alike = all_alike(chromosome.dna, indel)
-  chromosome.genes.first_where(gene => alike.any(other => other.touches(gene.extent())))
-}
-
-// The one that's used in place of the one that was asked for.
-pub fn settle(chromosome: Chromosome, asked: Indel) -> Indel {
-  gene = gene_touched(chromosome, asked) else return asked
-  pick(gene, all_alike(chromosome.dna, asked))
-}
-
-// The last, as the gene is read, that breaks nothing. Failing that, it's the last that breaks no
-// splice signal, or else the last of all.
-fn pick(gene: Gene, alike: [Indel]) -> Indel {
-  require alike.size > 0
-  claim alike.has(result)
-
-  // Nobody is told that something broke, if the same chromosome can be spelled without that.
-  claim spares(gene, result) == any indel in alike { spares(gene, indel) }
-  claim spares_signals(gene, result) == any indel in alike { spares_signals(gene, indel) }
-
-  if gene.strand() == :forward {
-    alike.last_where(indel => spares(gene, indel))
-      else alike.last_where(indel => spares_signals(gene, indel))
-      else alike[alike.size - 1]
-  } else {
-    alike.first_where(indel => spares(gene, indel))
-      else alike.first_where(indel => spares_signals(gene, indel))
-      else alike[0]
-  }
-}
-
-fn spares(gene: Gene, indel: Indel) -> Bool {
-  not gene.versions.any(version => indel.breaks_anything(version))
-}
-
-fn spares_signals(gene: Gene, indel: Indel) -> Bool {
-  gene.versions.all(version => indel.splice(version.exons) == version.exons)
 }

@@ -15,14 +15,14 @@ test "a deletion moves to the end of its repeat, but stops short of breaking any
     (21, 1, 23),
     (12, 2, 11),
   ] {
-    expect settle(chromosome, deletion(strand, asked, count)) == deletion(strand, used, count)
+    expect stand_in(chromosome, deletion(strand, asked, count)) == deletion(strand, used, count)
   }
 }
 
 test "if they all break something, the last is used" {
   strand = each(Strand.forward, Strand.reverse)
   chromosome = chromosome_of("CATGCCCTAAC", strand)
-  expect settle(chromosome, deletion(strand, each(8, 9), 1)) == deletion(strand, 9, 1)
+  expect stand_in(chromosome, deletion(strand, each(8, 9), 1)) == deletion(strand, 9, 1)
 }
 
 test "one that has to break something leaves the splice signals whole if it can" {
@@ -30,23 +30,23 @@ test "one that has to break something leaves the splice signals whole if it can"
 
   // The stop is split, so a G goes either into it or into the gap's GT.
   chromosome = chromosome_of("CATGCCCTgtccagAAC", strand)
-  expect settle(chromosome, insertion(strand, each(7, 8), "G")) == insertion(strand, 7, "G")
+  expect stand_in(chromosome, insertion(strand, each(7, 8), "G")) == insertion(strand, 7, "G")
 }
 
 test "an insertion's letters turn round as it moves" {
   strand = each(Strand.forward, Strand.reverse)
   chromosome = chromosome_of("CATGCACGGGTAAC", strand)
-  expect settle(chromosome, insertion(strand, 3, "CAT")) == insertion(strand, 5, "TCA")
-  expect settle(chromosome, insertion(strand, 10, "AA")) == insertion(strand, 12, "AA")
+  expect stand_in(chromosome, insertion(strand, 3, "CAT")) == insertion(strand, 5, "TCA")
+  expect stand_in(chromosome, insertion(strand, 10, "AA")) == insertion(strand, 12, "AA")
 }
 
 test "one moves into a gene or out of it, but not if none touches a gene" {
   strand = each(Strand.forward, Strand.reverse)
   chromosome = chromosome_of("agggtccCCATGCACTAACcctg", strand)
-  expect settle(chromosome, deletion(strand, 5, 1)) == deletion(strand, 8, 1)
-  expect settle(chromosome, deletion(strand, each(18, 19), 1)) == deletion(strand, 20, 1)
+  expect stand_in(chromosome, deletion(strand, 5, 1)) == deletion(strand, 8, 1)
+  expect stand_in(chromosome, deletion(strand, each(18, 19), 1)) == deletion(strand, 20, 1)
   expect gene_touched(chromosome, deletion(strand, 20, 1))?.name == "TEST1"
-  expect settle(chromosome, deletion(strand, 2, 1)) == deletion(strand, 2, 1)
+  expect stand_in(chromosome, deletion(strand, 2, 1)) == deletion(strand, 2, 1)
   expect gene_touched(chromosome, deletion(strand, 2, 1)) is none
 }
 

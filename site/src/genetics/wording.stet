@@ -97,7 +97,7 @@ fn explain_swap(dna: Dna, version: Version, swap: Swap, report: Report) -> Text 
 }
 
 fn explain_indel(version: Version, indel: Indel, report: Report) -> Text {
-  if indel.splice(version.exons) != version.exons {
+  if indel.leaves_a_gap_in(version) {
     return with_ending(splice_site_lost(count_left_in(version.exons, indel)), version, report)
   }
 

@@ -3,7 +3,7 @@ import ../genetics/bases { Base, Strand }
 import ../genetics/change { Change }
 import ../genetics/chromosome { Gene }
 import ../genetics/invent { moth }
-import ../genetics/repeats { gene_touched, settle }
+import ../genetics/repeats { gene_touched, stand_in }
 import ../genetics/request { Refusal, Request, read_deletion }
 import ../genetics/span { Position }
 import ./camera
@@ -27,7 +27,7 @@ live wanted = wanted_at(@letter)
 
 // In a repeat, the deletion or insertion that's used may not be the one that was wanted.
 pub live change: Change? = if @wanted is some(:indel(indel)) {
-  Change.indel(settle(moth, indel))
+  Change.indel(stand_in(moth, indel))
 } else {
   @wanted
 }

@@ -23,8 +23,8 @@ spec fn spell_the_same(dna: Dna, a: Indel, b: Indel) -> Bool {
 }
 
 // A student is never shown a change that spells another chromosome than the one they asked for.
-pub proof fn settling_keeps_the_spelling(chromosome: Chromosome, asked: Indel) {
-  claim spell_the_same(chromosome.dna, asked, settle(chromosome, asked))
+pub proof fn stand_in_keeps_the_spelling(chromosome: Chromosome, asked: Indel) {
+  claim spell_the_same(chromosome.dna, asked, stand_in(chromosome, asked))
 }
 
 // None is overlooked, whichever of them the student asks for.
@@ -37,10 +37,10 @@ proof fn finds_all_alike(dna: Dna, a: Indel, b: Indel) {
 }
 
 // Asking for the change that's drawn, as a search for a card's name does, draws that same one.
-pub proof fn settled_stays_put(chromosome: Chromosome, asked: Indel) {
-  claim settle(chromosome, settle(chromosome, asked)) == settle(chromosome, asked)
+pub proof fn stand_in_stays_put(chromosome: Chromosome, asked: Indel) {
+  claim stand_in(chromosome, stand_in(chromosome, asked)) == stand_in(chromosome, asked)
 
-  finds_all_alike(chromosome.dna, asked, settle(chromosome, asked))
+  finds_all_alike(chromosome.dna, asked, stand_in(chromosome, asked))
 }
 
 spec fn leaves_signals_whole(gene: Gene, indel: Indel) -> Bool {
@@ -54,7 +54,7 @@ spec fn leaves_signals_whole(gene: Gene, indel: Indel) -> Bool {
 pub proof fn loses_no_signal_needlessly(chromosome: Chromosome, asked: Indel, other: Indel) {
   require spell_the_same(chromosome.dna, asked, other)
 
-  spec used = settle(chromosome, asked)
+  spec used = stand_in(chromosome, asked)
   claim if gene_touched(chromosome, asked) is some(gene) and leaves_signals_whole(gene, other) {
     every version in gene.versions { used.splice(version.exons) == version.exons }
   }
@@ -76,8 +76,8 @@ pub proof fn same_spelling_gives_same_answer(
   require version.starts_on(chromosome.dna)
 
   spec dna = chromosome.dna
-  spec first = Change.indel(settle(chromosome, a))
-  spec second = Change.indel(settle(chromosome, b))
+  spec first = Change.indel(stand_in(chromosome, a))
+  spec second = Change.indel(stand_in(chromosome, b))
   claim first.protein(dna, version) == second.protein(dna, version)
   claim first.verdict(dna, version) == second.verdict(dna, version)
 
@@ -88,6 +88,6 @@ pub proof fn same_spelling_gives_same_answer(
     indel_is_harmless_outside(b, dna, version)
   } else {
     // Both pick from the same list, for the same gene.
-    prove settle(chromosome, a) == settle(chromosome, b)
+    prove stand_in(chromosome, a) == stand_in(chromosome, b)
   }
 }
