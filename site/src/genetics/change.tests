@@ -1,7 +1,5 @@
-import ./helpers { at, deletion, insertion, model_protein, sample, small_gene, written }
+import ./helpers { at, deletion, insertion, sample, small_gene, written }
 import ./invent { moth }
-import ./report { Report }
-import ./wording { explain }
 
 // Changes the letter at `index` of the small gene, and checks that both strands agree.
 fn try_change(index: Int, to: Base) -> (Text, Verdict) {
@@ -180,113 +178,4 @@ test "if the gap in a split stop stays in, reading runs into it, unless it spell
   expect try_on_moth(split_stop, each(129_876, 129_875), :c) == (usual + "CAIYRPVSHFGQ", :altered)
   expect try_on_moth(split_stop, 132_400, :a) == (usual + "YAIYRPVSHFGQ", :altered)
   expect try_on_moth(split_stop, 132_399, :a) == (usual, :unchanged)
-}
-
-data Reading { protein: Text, stops_early: Bool = false }
-
-// A plain model, written from README.md, which shares no code with the page. It knows a gene as
-// text in the order of reading: an exon, a gap, an exon and so on.
-fn model_reading(usual: [Text], changed: [Text]) -> Reading {
-  var joined = ""
-  for i in 0..usual.size by 2 { joined.add(usual[i]) }
-
-  var start = joined.find_bytes("ATG") else panic("there's no start")
-  var usual_stop = start + 3 * model_protein(joined[start..]).size
-  var message = ""
-  for i, piece in changed {
-    if i % 2 == 0 {
-      message.add(piece)
-    } else if not piece.starts_with("GT") or not piece.ends_with("AG") {
-      if message.size <= start { start += piece.size }
-      if message.size <= usual_stop { usual_stop += piece.size }
-      message.add(piece)
-    }
-  }
-
-  if not message[start..].starts_with("ATG") { return Reading { protein: "" } }
-  protein = model_protein(message[start..])
-  stop = start + 3 * protein.size
-  Reading { protein, stops_early: stop + 3 <= message.size and stop < usual_stop }
-}
-
-fn model_verdict(before: Str, after: Reading) -> Verdict {
-  if after.protein == before { return :unchanged }
-  if after.protein.starts_with(before) { return :altered }
-  if after.stops_early or after.protein == "" { :cut_short } else { :altered }
-}
-
-fn pieces_of(dna: Dna, version: Version) -> List<Text> {
-  edges = version.exons.spans.flat_map(exon => [exon.start, exon.end])
-  is_forward = version.strand() == :forward
-  pieces = List.filled_by(edges.size - 1, i => {
-    letters = List.filled_by(
-      edges[i + 1] - edges[i],
-      j => dna.letter(version.strand(), edges[i] + j).letter,
-    )
-    if is_forward { letters.join("") } else { letters.reversed().join("") }
-  })
-
-  if is_forward { pieces } else { pieces.reversed() }
-}
-
-table fits(word: Str, verdict: Verdict) -> Bool {
-  "Outside" or "Intronic" or "Untranslated" or "Silent" | :unchanged => true
-  "Missense" or "Stop lost"  | :altered                              => true
-  "Nonsense" or "Start lost" | :cut_short                            => true
-  "Splice site lost"         | _                                     => true
-  _                          | _                                     => false
-}
-
-// Makes every change to the chosen letters, and compares the protein, the preview's verdict and the
-// explanation's first word with the model.
-fn check_with_model(dna: Dna, version: Version, is_chosen: fn(Int) -> Bool) {
-  (strand, extent) = (version.strand(), version.exons.extent())
-  usual = pieces_of(dna, version)
-  before = model_reading(usual, usual).protein
-  expect written(version.protein(dna)) == before
-
-  var position: Int = if strand == :forward { extent.start - 1 } else { extent.end }
-  for i, piece in usual {
-    var changed = copy usual
-    for j in 0..piece.size {
-      position += strand.step
-      if not is_chosen(position) { continue }
-      for to in Base.all.filter(base => base.letter != piece[j..j + 1]) {
-        changed[i] = "{piece[..j]}{to.letter}{piece[j + 1..]}"
-        after = model_reading(usual, changed)
-        swap = Swap { position, to: strand.read(to) }
-        report = Report(dna, version, Change.swap(swap))
-        expect (position, to, written(report.after)) == (position, to, after.protein)
-
-        verdict = swap.quick_verdict(dna, version)
-        expect (position, to, verdict) == (position, to, model_verdict(before, after))
-        expect fits(explain(dna, version, :swap(swap), report).cut(':').0, verdict)
-      }
-    }
-  }
-}
-
-test "every change agrees with the model, wherever a small gene's gap is" {
-  // These have each stop. In the first, reading runs off the end if the stop is lost.
-  message = each("ATGTGGTAA", "CATATGTACATGTAGGCTGA", "CCATGTGGAAATGAGGCTAAC")
-  strand = each(Strand.forward, Strand.reverse)
-  for gap in ["gtag", "gtcag", "gtccag", "gtatgag"] {
-    for cut in 1..message.size {
-      (dna, version) = sample("{message[..cut]}{gap}{message[cut..]}", strand)
-      check_with_model(dna, version, _ => true)
-    }
-  }
-}
-
-test "every gene of the moth agrees with the model, at its starts, stops and exons' edges" {
-  gene = moth.genes[each(0..moth.genes.size)]
-  edges = gene.exon_spans().flat_map(exon => [exon.start, exon.end])
-  for version in gene.versions {
-    ends = [1, version.coding_size / 3].flat_map(number => version.triplet_positions(number))
-    check_with_model(
-      moth.dna,
-      version,
-      position => ends.has(position) or edges.any(edge => edge - 3 <= position < edge + 3),
-    )
-  }
 }

@@ -1,15 +1,15 @@
 // A plain model of deletions and insertions, written from README.md, which shares no rules with the
 // page. It knows a gene as text in the order of reading, and each letter by its index there.
-import ./bases { Base, Strand, spell }
-import ./change { Change }
-import ./chromosome { Chromosome, Gene }
-import ./helpers { chromosome_of, letters, model_protein, written }
-import ./invent { moth }
-import ./repeats { stand_in }
-import ./report { Report }
-import ./request { Count, Insert, Request }
-import ./span { Span }
-import ./wording { explain }
+import ../bases { Base, Strand, spell }
+import ../change { Change }
+import ../chromosome { Chromosome, Gene }
+import ../helpers { chromosome_of, letters, model_protein, written }
+import ../invent { moth }
+import ../repeats { stand_in }
+import ../report { Report }
+import ../request { Count, Insert, Request }
+import ../span { Span }
+import ../wording { explain }
 
 // The text goes on for this many letters on each side of the gene.
 const margin = 120
