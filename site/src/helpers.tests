@@ -28,12 +28,19 @@ pub fn go(tab: BrowserTab, query: Str) {
   wait(2s)
 }
 
-// The left edge and the width of a box in one of the pictures, to the nearest pixel.
+// The selector of one of the lanes, which count from 1.
+pub fn lane(number: Int) -> Text { ":nth-child({number} of .lane)" }
+
+// The left edge and the width of a box in one of the pictures.
+pub fn exact_extent_of(tab: BrowserTab, selector: Str) -> List<F64> {
+  ["x", "width"].map(
+    name => tab.attribute(css(selector), name)?.to_float() else panic("that isn't a box")
+  )
+}
+
+// The same, to the nearest pixel.
 pub fn extent_of(tab: BrowserTab, selector: Str) -> List<F64> {
-  ["x", "width"].map(name => {
-    number = tab.attribute(css(selector), name)?.to_float() else panic("that isn't a box")
-    number.round()
-  })
+  exact_extent_of(tab, selector).map(number => number.round())
 }
 
 // The forward strand is at a height of 50, the reverse strand at 75, and the lanes below them.

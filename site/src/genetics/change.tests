@@ -1,11 +1,11 @@
-import ./helpers { at, deletion, insertion, sample, small_gene, written }
+import ./helpers { at, deletion, insertion, sample, signal_letters, small_gene, written }
 import ./invent { moth }
 
-// Changes the letter at `index` of the small gene, and checks that both strands agree.
-fn try_change(index: Int, to: Base) -> (Text, Verdict) {
+// Makes a change just as it's given, with the gene on each strand, and checks that they agree.
+fn try_change(gene: Str, make: fn(Strand) -> Change) -> (Text, Verdict) {
   answers = Strand.all.map(strand => {
-    (dna, version) = sample(small_gene, strand)
-    change = Change.swap(Swap { position: at(strand, index), to: strand.read(to) })
+    (dna, version) = sample(gene, strand)
+    change = make(strand)
     (written(change.protein(dna, version)), change.verdict(dna, version))
   })
 
@@ -13,36 +13,48 @@ fn try_change(index: Int, to: Base) -> (Text, Verdict) {
   answers[0]
 }
 
+fn try_swapping(index: Int, to: Base) -> (Text, Verdict) {
+  try_change(small_gene, strand => :swap(Swap { position: at(strand, index), to: strand.read(to) }))
+}
+
+fn try_deleting(index: Int, count: Int, gene: Str = small_gene) -> (Text, Verdict) {
+  try_change(gene, strand => :indel(deletion(strand, index, count)))
+}
+
+fn try_inserting(index: Int, text: Str) -> (Text, Verdict) {
+  try_change(small_gene, strand => :indel(insertion(strand, index, text)))
+}
+
 test "a change to a triplet may be silent, swap an amino acid or make a stop" {
-  expect try_change(16, :g) == ("MWKY", :unchanged)
-  expect try_change(14, :g) == ("MWEY", :altered)
-  expect try_change(14, :t) == ("MW", :cut_short)
+  expect try_swapping(16, :g) == ("MWKY", :unchanged)
+  expect try_swapping(14, :g) == ("MWEY", :altered)
+  expect try_swapping(14, :t) == ("MW", :cut_short)
 }
 
 test "a split triplet is read as one, from either side of its gap" {
-  expect try_change(6, :a) == ("M", :cut_short)
-  expect try_change(13, :a) == ("M", :cut_short)
-  expect try_change(17, :c) == ("MWKH", :altered)
-  expect try_change(24, :t) == ("MWKY", :unchanged)
+  expect try_swapping(6, :a) == ("M", :cut_short)
+  expect try_swapping(13, :a) == ("M", :cut_short)
+  expect try_swapping(17, :c) == ("MWKH", :altered)
+  expect try_swapping(24, :t) == ("MWKY", :unchanged)
 }
 
 test "a lost start makes no protein, and a lost stop makes a longer one" {
-  expect try_change(2, :c) == ("", :cut_short)
-  expect try_change(25, :c) == ("MWKYQG", :altered)
-  expect try_change(26, :g) == ("MWKY", :unchanged)
+  expect try_swapping(2, :c) == ("", :cut_short)
+  expect try_swapping(25, :c) == ("MWKYQG", :altered)
+  expect try_swapping(26, :g) == ("MWKY", :unchanged)
 }
 
 test "a gap stays in if its signal is broken" {
   // ATG TGa tcc agG AAA TAC TAA
-  expect try_change(7, :a) == ("M", :cut_short)
+  expect try_swapping(7, :a) == ("M", :cut_short)
 
   // ATG TGg tcc acG AAA TAC TAA
-  expect try_change(12, :c) == ("MWSTKY", :altered)
-  expect try_change(12, :g) == ("MWKY", :unchanged)
+  expect try_swapping(12, :c) == ("MWSTKY", :altered)
+  expect try_swapping(12, :g) == ("MWKY", :unchanged)
 }
 
 test "a letter that isn't read changes nothing" {
-  expect try_change(each(-5, 0, 9, 10, 28, 40), :t) == ("MWKY", :unchanged)
+  expect try_swapping(each(-5, 0, 9, 10, 28, 40), :t) == ("MWKY", :unchanged)
 }
 
 test "the quick verdict agrees with the whole protein, for every change to the small gene" {
@@ -54,26 +66,6 @@ test "the quick verdict agrees with the whole protein, for every change to the s
       expect swap.quick_verdict(dna, version) == Change.swap(swap).verdict(dna, version)
     }
   }
-}
-
-// Makes a deletion or an insertion just as it's given, and checks that both strands agree.
-fn try_indel(gene: Str, make: fn(Strand) -> Indel) -> (Text, Verdict) {
-  answers = Strand.all.map(strand => {
-    (dna, version) = sample(gene, strand)
-    change = Change.indel(make(strand))
-    (written(change.protein(dna, version)), change.verdict(dna, version))
-  })
-
-  expect answers[0] == answers[1]
-  answers[0]
-}
-
-fn try_deleting(index: Int, count: Int, gene: Str = small_gene) -> (Text, Verdict) {
-  try_indel(gene, strand => deletion(strand, index, count))
-}
-
-fn try_inserting(index: Int, text: Str) -> (Text, Verdict) {
-  try_indel(small_gene, strand => insertion(strand, index, text))
 }
 
 test "a frameshift is read on across the gaps" {
@@ -133,8 +125,7 @@ test "1,086 changes to a splice signal cut a protein short without making it sho
   set_time_limit(2m)
   var count = 0
   for version in moth.genes.flat_map(gene => gene.versions) {
-    gaps = version.exons.gaps()
-    for position in gaps.flat_map(gap => [gap.start, gap.start + 1, gap.end - 2, gap.end - 1]) {
+    for position in version.exons.gaps().flat_map(signal_letters) {
       count += Base.all.count(to => {
         (protein, verdict) = try_on_moth(version, position, to)
         verdict == :cut_short and protein.size >= version.protein_size()

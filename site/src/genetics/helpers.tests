@@ -60,6 +60,11 @@ pub fn insertion(strand: Strand, index: Int, text: Str) -> Indel {
   Indel.inserting(max(at(strand, index), at(strand, index + 1)), strand.read_all(letters(text)))
 }
 
+// The two letters at each end of a gap, from left to right.
+pub fn signal_letters(gap: Span) -> List<Int> {
+  [gap.start, gap.start + 1, gap.end - 2, gap.end - 1]
+}
+
 // The plain models read their triplets with this, and not with the page's genetic code.
 pub fn model_protein(message: Str) -> Text {
   var protein = ""

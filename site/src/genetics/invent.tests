@@ -1,5 +1,6 @@
 import ./bases { spell }
 import ./change { Change, Swap, compare }
+import ./helpers { signal_letters }
 
 test "genes are in order, run both ways, and stay out of the centromere" {
   for i in 1..moth.genes.size {
@@ -20,8 +21,7 @@ test "every version runs from ATG to its only stop, and every gap from GT to AG"
       aminos = List.filled_by(version.coding_size / 3, i => version.amino(moth.dna, i + 1))
       expect aminos[0] == :met and aminos.find(:stop) == aminos.size - 1
       for gap in version.exons.gaps() {
-        ends = [gap.start, gap.start + 1, gap.end - 2, gap.end - 1]
-        forward = spell(ends.map(position => moth.dna.letter(:forward, position)))
+        forward = spell(signal_letters(gap).map(position => moth.dna.letter(:forward, position)))
         expect forward == if gene.strand() == :forward { "GTAG" } else { "CTAC" }
       }
     }

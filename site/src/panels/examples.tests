@@ -1,5 +1,5 @@
 import test_tabs { css, open_tab }
-import ../helpers { click, text_of }
+import ../helpers { click, lane, text_of }
 
 with test_tabs
 
@@ -56,5 +56,5 @@ test "each example does what its title says" {
 test "the split triplet's example shows both of its parts" {
   tab = open_tab("/")
   click(tab, "One letter, three outcomes")
-  expect tab.count(css(":nth-child(1 of .lane) .parted")) == 2
+  expect tab.count(css("{lane(1)} .parted")) == 2
 }

@@ -1,5 +1,5 @@
 import test_tabs { css, open_blank_tab, open_tab, role }
-import ../helpers { click, extent_of, names_on_cards, tap_track, text_of, track }
+import ../helpers { click, extent_of, lane, names_on_cards, tap_track, text_of, track }
 
 with test_tabs
 
@@ -23,7 +23,7 @@ test "inserted letters hang from their place, and each lane that reads them has 
   tap_track(tab, 430.0, y: 110.0)
   expect tab.address().ends_with("letter=1845042&strand=forward&ins=gca")
   tab.visit("{close_up}&letter=1845042&ins=gcataagca")
-  expect text_of(tab, ":nth-child(1 of .lane) .raised .triplet") == "Ala 77 | Stop 78"
+  expect text_of(tab, "{lane(1)} .raised .triplet") == "Ala 77 | Stop 78"
   tab.visit("/?view=1845050-1845113&letter=1845042&ins=gca")
   expect tab.count(css(".inserted, .raised")) == 0
 }
@@ -31,8 +31,8 @@ test "inserted letters hang from their place, and each lane that reads them has 
 test "a reverse gene reads inserted letters from right to left, even into a split triplet" {
   tab = open_tab("/?letter=1904362&ins=aac")
   expect text_of(tab, ".inserted .reverse .letter") == "C | A | A"
-  expect text_of(tab, ":nth-child(1 of .lane) .raised .triplet") == "Thr 108 | Leu"
-  expect text_of(tab, ":nth-child(1 of .lane) .parted") == "Thr 108"
+  expect text_of(tab, "{lane(1)} .raised .triplet") == "Thr 108 | Leu"
+  expect text_of(tab, "{lane(1)} .parted") == "Thr 108"
 }
 
 test "the longest insertion can all be read on a small phone, wherever its place is" {

@@ -1,5 +1,5 @@
 import test_tabs { BrowserTab, css, open_tab, wait }
-import ../helpers { click, extent_of, go, text_of }
+import ../helpers { click, exact_extent_of, extent_of, go, lane, text_of }
 
 with test_tabs
 
@@ -16,34 +16,33 @@ test "each version has a lane, whose gaps keep their true lengths when they're s
 test "a gap's length is left out if the edge would cut it" {
   // Only 22 pixels of the gap of 1,367 letters are in view.
   tab = open_tab("/?view=1845010-1845650")
-  expect text_of(tab, ":nth-child(1 of .lane) .gap text") == "100 | 1,130"
+  expect text_of(tab, "{lane(1)} .gap text") == "100 | 1,130"
 }
 
 test "an exon is drawn over its letters, and is taller from the start triplet on" {
   // There are two pixels to a letter. The exon is 1,842,752 to 1,842,924, and ATG is 21 letters in.
   tab = open_tab("/?view=1842701-1843340")
-  expect extent_of(tab, ":nth-child(1 of .lane) .exon") == [102.0, 346.0]
-  expect extent_of(tab, ":nth-child(1 of .lane) .coding") == [144.0, 304.0]
+  expect extent_of(tab, "{lane(1)} .exon") == [102.0, 346.0]
+  expect extent_of(tab, "{lane(1)} .coding") == [144.0, 304.0]
 }
 
 test "a reverse gene's triplets are read from right to left, along the lower strand" {
   tab = open_tab("/?view=1907380-1907415")
   expect tab.texts(css(".forward .letter"))[30..].join("") == "TGGCAT"
   expect tab.texts(css(".reverse .letter"))[30..].join("") == "ACCGTA"
-  expect tab.texts(css(":nth-child(1 of .lane) .triplet"))[9..] == ["Phe 3", "Pro 2", "Met 1"]
+  expect tab.texts(css("{lane(1)} .triplet"))[9..] == ["Phe 3", "Pro 2", "Met 1"]
 }
 
 test "both parts of a split triplet show the one amino acid" {
   tab = open_tab("/?view=1845142-1845250")
-  expect text_of(tab, ":nth-child(1 of .lane) .triplet") == "Val | S | S | Asn"
-  expect tab.count(css(":nth-child(1 of .lane) .parted")) == 2
+  expect text_of(tab, "{lane(1)} .triplet") == "Val | S | S | Asn"
+  expect tab.count(css("{lane(1)} .parted")) == 2
 }
 
 test "a gap that stays in is marked, only in the versions that cut there" {
   // This breaks the AG before exon 3, which GLOW6.2 leaves out.
   tab = open_tab("/?view=1844991-1845054&letter=1845020&to=c")
-  expect tab.count(css(".retained")) == 2
-    and tab.count(css(":nth-child(2 of .lane) .retained")) == 0
+  expect tab.count(css(".retained")) == 2 and tab.count(css("{lane(2)} .retained")) == 0
 
   // Triplet 69 now ends in the gap, and so does reading, so nothing of this exon is read.
   expect tab.count(css(".unread")) == 24 and text_of(tab, ".triplet:not(.unread)") == ""
@@ -62,13 +61,13 @@ test "triplets beyond a stop in a gap are faded, even if the new protein ends li
   // SIP5.2 now stops inside the gap, after an amino acid that happens to be its usual last one.
   last = moth.gene_named("SIP5").versions[1].triplet_positions(99)[0]
   tab = open_tab("/?view={last - 18}-{last + 18}&letter=405990&to=a")
-  lane = ":nth-child(2 of .lane)"
-  expect tab.count(css("{lane} .last")) == 1 and text_of(tab, "{lane} .triplet:not(.unread)") == ""
+  expect tab.count(css("{lane(2)} .last")) == 1
+    and text_of(tab, "{lane(2)} .triplet:not(.unread)") == ""
 }
 
-// The labels of some of a lane's triplets, from left to right. Lanes count from 1.
-fn triplets(tab: BrowserTab, lane: Int, kind: Str) -> List<Text> {
-  tab.texts(css(":nth-child({lane} of .lane) .triplet{kind}"))
+// The labels of some of a lane's triplets, from left to right.
+fn triplets(tab: BrowserTab, number: Int, kind: Str) -> List<Text> {
+  tab.texts(css("{lane(number)} .triplet{kind}"))
 }
 
 test "after a frameshift, the lanes read other triplets as far as the new stop" {
@@ -79,7 +78,7 @@ test "after a frameshift, the lanes read other triplets as far as the new stop" 
   // There are 20 pixels to a letter, and the stop is at 1,845,279.
   tab.visit("/?view=1845269-1845332&letter=1845043&del=1")
   expect triplets(tab, 1, ".last") == ["Stop 122"]
-  expect extent_of(tab, ":nth-child(1 of .lane) .last rect") == [200.0, 60.0]
+  expect extent_of(tab, "{lane(1)} .last rect") == [200.0, 60.0]
 }
 
 test "a lane reads on into a gap that stays in, as far as its stop" {
@@ -88,21 +87,21 @@ test "a lane reads on into a gap that stays in, as far as its stop" {
   expect triplets(tab, 1, ".new")[..3] == ["Ile 63", "Lys 64", "Gln 65"]
   tab.visit("/?view=1951341-1951404&letter=1951081&to=a")
   expect triplets(tab, 1, "").last() == "Stop 153"
-  expect extent_of(tab, ":nth-child(1 of .lane) .last rect") == [200.0, 60.0]
+  expect extent_of(tab, "{lane(1)} .last rect") == [200.0, 60.0]
   tab.visit("/?view=1951001-1952280&letter=1951081&to=a")
-  expect extent_of(tab, ":nth-child(1 of .lane) .new-run") == [80.0, 273.0]
+  expect extent_of(tab, "{lane(1)} .new-run") == [80.0, 273.0]
 }
 
 test "a lane reads on past the usual stop" {
   tab = open_tab("/?view=1848331-1848394&letter=1848331&del=2")
   expect triplets(tab, 3, ".last") == ["Stop 177"] and triplets(tab, 3, ".unread").is_empty()
-  expect extent_of(tab, ":nth-child(3 of .lane) .last rect") == [1120.0, 60.0]
+  expect extent_of(tab, "{lane(3)} .last rect") == [1120.0, 60.0]
 }
 
 test "a triplet is marked as split by where it's now read, and never just for a deletion" {
   // With one letter gone, the exon ends one letter into a triplet, in place of two.
   tab = open_tab("/?view=1904331-1904394&letter=1904380&del=1")
-  expect extent_of(tab, ":nth-child(1 of .lane) .parted rect") == [620.0, 20.0]
+  expect extent_of(tab, "{lane(1)} .parted rect") == [620.0, 20.0]
 
   // One more letter at the end of the exon completes its last triplet.
   tab.visit("/?view=1904331-1904394&letter=1904362&ins=c")
@@ -127,13 +126,10 @@ test "a lane with no room has just its name, and its card still gives the verdic
 }
 
 // The left and right edges of some of a lane's boxes, from left to right.
-fn edges(tab: BrowserTab, lane: Int, kind: Str) -> List<List<F64>> {
-  boxes = ":nth-child({lane} of .lane) {kind}"
-  List.filled_by(tab.count(css(boxes)), i => {
-    box = css(":nth-child({lane} of .lane) :nth-child({i + 1} of {kind})")
-    x = tab.attribute(box, "x")?.to_float() else panic("that isn't a box")
-    width = tab.attribute(box, "width")?.to_float() else panic("that isn't a box")
-    [x.round(), (x + width).round()]
+fn edges(tab: BrowserTab, number: Int, kind: Str) -> List<List<F64>> {
+  List.filled_by(tab.count(css("{lane(number)} {kind}")), i => {
+    box = exact_extent_of(tab, "{lane(number)} :nth-child({i + 1} of {kind})")
+    [box[0].round(), (box[0] + box[1]).round()]
   })
 }
 

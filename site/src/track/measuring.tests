@@ -1,13 +1,13 @@
 import test_tabs { BrowserTab, css, open_tab }
-import ../helpers { click, drag_track, extent_of, tap_track, text_of, track }
+import ../helpers { click, drag_track, extent_of, lane, tap_track, text_of, track }
 import ../layout/helpers as layout { showing }
 
 with test_tabs
 
 // Taps just inside the end of exon 1 and the start of exon 7, wherever those are drawn.
 fn measure_across_gaps(tab: BrowserTab) -> Text {
-  first = extent_of(tab, ":nth-child(1 of .lane) :nth-child(1 of .exon)")
-  last = extent_of(tab, ":nth-child(1 of .lane) :nth-child(7 of .exon)")
+  first = extent_of(tab, "{lane(1)} :nth-child(1 of .exon)")
+  last = extent_of(tab, "{lane(1)} :nth-child(7 of .exon)")
   tap_track(tab, first[0] + first[1] - 3.0)
   tap_track(tab, last[0] + 3.0)
   text_of(tab, ".tape-reading")
@@ -27,8 +27,8 @@ test "shrinking the gaps changes neither a tape that's laid nor a new measuremen
 
 // Taps this many pixels into the first gap in view, from each of its ends.
 fn measure_into_gap(tab: BrowserTab, pixels: F64) -> Text {
-  left = extent_of(tab, ":nth-child(1 of .lane) :nth-child(1 of .exon)")
-  right = extent_of(tab, ":nth-child(1 of .lane) :nth-child(2 of .exon)")
+  left = extent_of(tab, "{lane(1)} :nth-child(1 of .exon)")
+  right = extent_of(tab, "{lane(1)} :nth-child(2 of .exon)")
   tap_track(tab, left[0] + left[1] + pixels)
   tap_track(tab, right[0] - pixels)
   text_of(tab, ".tape-reading")
@@ -58,8 +58,8 @@ test "the tape takes a readable letter as it's clicked, even beside a shrunk gap
 test "a tape that's still being stretched catches on an exon too" {
   tab = open_tab("/?view=1842700-1843700&gaps={each("open", "shrunk")}")
   click(tab, "Measure")
-  left = extent_of(tab, ":nth-child(1 of .lane) :nth-child(1 of .exon)")
-  right = extent_of(tab, ":nth-child(1 of .lane) :nth-child(2 of .exon)")
+  left = extent_of(tab, "{lane(1)} :nth-child(1 of .exon)")
+  right = extent_of(tab, "{lane(1)} :nth-child(2 of .exon)")
   tap_track(tab, left[0] + left[1] + 2.0)
   tab.point_at(track, right[0] - 2.0, 150.0)
   expect text_of(tab, ".tape") == "676 letters apart"

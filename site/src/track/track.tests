@@ -1,5 +1,5 @@
 import test_tabs { BrowserTab, css, open_tab, wait }
-import ../helpers { extent_of, tap_track, track }
+import ../helpers { extent_of, lane, tap_track, track }
 
 with test_tabs
 
@@ -18,7 +18,7 @@ test "a number on the ruler is over its own letter, whether or not a gap before 
 
 test "a gene's arrow and arrowheads point the way that it's read" {
   // Each view ends with the letters of its gene, so the arrow runs from edge to edge.
-  heads = ":nth-child(1 of .lane) :nth-child(1 of .gap) path"
+  heads = "{lane(1)} :nth-child(1 of .gap) path"
   tab = open_tab("/?view=1842752-1850700")
   expect outline(tab, ".forward .gene path").starts_with("M0 40H1271L1280 ")
   expect outline(tab, heads).ends_with("l4 3.5l-4 3.5")

@@ -3,7 +3,7 @@ import ../bases { Base, Strand }
 import ../change { Change, Swap, Verdict }
 import ../code { Amino }
 import ../dna { Dna }
-import ../helpers { model_protein, sample, written }
+import ../helpers { model_protein, sample, signal_letters, written }
 import ../invent { moth }
 import ../report { Report }
 import ../version { Version }
@@ -121,8 +121,7 @@ test "every gene of the moth agrees with the model, at its starts, stops and exo
 // The model of what's kept goes by positions. This walks the chromosome from the start, and gives
 // every third letter of those left in the message.
 fn walk(version: Version, changed: Int) -> List<Int> {
-  cut_out = version.exons.gaps()
-    .filter(gap => not [gap.start, gap.start + 1, gap.end - 2, gap.end - 1].has(changed))
+  cut_out = version.exons.gaps().filter(gap => not signal_letters(gap).has(changed))
   var position = version.to_chromosome(1), passed = 0, firsts = List<Int>()
   while version.exons.extent().has(position) {
     if not cut_out.any(gap => gap.has(position)) {
@@ -183,8 +182,7 @@ test "every change to a splice signal or a stop says where reading ends, if the 
   set_time_limit(2m)
   for version in moth.genes[each(0..moth.genes.size)].versions {
     before = version.protein(moth.dna)
-    gaps = version.exons.gaps()
-    signals = gaps.flat_map(gap => [gap.start, gap.start + 1, gap.end - 2, gap.end - 1])
+    signals = version.exons.gaps().flat_map(signal_letters)
     for position in signals + version.triplet_positions(before.size + 1) {
       for to in Base.all {
         swap = Swap { position, to }
