@@ -68,3 +68,13 @@ pub fn names_on_cards(tab: BrowserTab) -> List<Text> {
     i => text_of(tab, ".outcome:nth-child({i + 1}) .change-name"),
   )
 }
+
+// Each card's verdict, the word that begins its reason, and all that follows the first sentence.
+pub fn cards(tab: BrowserTab) -> List<Text> {
+  (verdicts, reasons) = (tab.texts(css(".verdict")), tab.texts(css(".reason")))
+  List.filled_by(verdicts.size, i => {
+    start = "{verdicts[i]} | {reasons[i].cut(':').0}"
+    rest = reasons[i].cut_text(". ").1 else return start
+    "{start} | {rest}"
+  })
+}

@@ -1,5 +1,5 @@
 import test_tabs { css, open_tab, wait }
-import ../helpers { click, delete_letters, names_on_cards, tap_track, text_of, track }
+import ../helpers { cards, click, delete_letters, names_on_cards, tap_track, text_of, track }
 
 with test_tabs
 
@@ -38,4 +38,18 @@ test "a refusal stays until the change is a different one" {
   expect tab.count(css(".refusal")) == 1
   click(tab, "Keep G")
   expect tab.count(css(".refusal")) == 0
+}
+
+test "choosing the same letter or its partner keeps a deletion, and another letter undoes it" {
+  tab = open_tab("/?letter=1845043&del=3")
+  before = cards(tab)
+  for y in [50.0, 75.0] {
+    tap_track(tab, 640.0, y: y)
+    expect cards(tab) == before and tab.address().ends_with("strand=forward&del=3")
+  }
+
+  delete_letters(tab, "2")
+  expect tab.address().ends_with("strand=reverse&del=2")
+  tap_track(tab, 300.0, y: 50.0)
+  expect cards(tab).is_empty()
 }

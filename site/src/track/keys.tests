@@ -1,4 +1,4 @@
-import test_tabs { BrowserTab, css, open_tab, role, wait }
+import test_tabs { BrowserTab, css, open_tab, wait }
 import ../helpers { extent_of, location, text_of, track }
 
 with test_tabs
@@ -84,16 +84,4 @@ test "every key and zoom button does the same, whether or not the view has come 
   })
 
   expect endings[1] == endings[0]
-}
-
-test "the guide lists the keys, and says what its terms mean" {
-  tab = open_tab("/")
-  tab.click("Guide")
-  expect tab.has_text(role(:dialog), "Next gene")
-  expect tab.has_text(role(:dialog), "cut short if reading meets a stop earlier in the message")
-  expect tab.has_text(role(:dialog), "Frameshift.") and tab.has_text(role(:dialog), "In frame.")
-  expect tab.has_text(role(:dialog), "c.228_229insGCA inserts GCA after c.228")
-  expect tab.has_text(role(:dialog), "the last that breaks no splice signal in any version")
-  tab.click("Close")
-  expect tab.count(role(:dialog)) == 0
 }

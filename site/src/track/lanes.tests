@@ -1,5 +1,5 @@
 import test_tabs { BrowserTab, css, open_tab, wait }
-import ../helpers { click, exact_extent_of, extent_of, go, lane, text_of }
+import ../helpers { click, exact_extent_of, extent_of, go, lane, tap_track, text_of }
 
 with test_tabs
 
@@ -157,4 +157,13 @@ test "nothing is faded from afar if reading reaches the usual stop, or twice up 
   expect edges(tab, 1, ".coding").size == 7 and edges(tab, 1, ".fade").is_empty()
   tab.visit("/?view=1845269-1845332&letter=1845043&del=1")
   expect tab.count(css(".unread")) > 0 and tab.count(css(".fade")) == 0
+}
+
+test "the triplets after a new stop are faded" {
+  tab = open_tab("/?view=1848320-1848359")
+  tap_track(tab, 28.5 * 32.0)
+  tab.click("Change to A")
+  expect text_of(tab, ".triplet.new") == "Stop 213 | Stop 171"
+  expect text_of(tab, ".unread")
+    == "Tyr 214 | Ser 215 | Arg 216 | Ala | Tyr 172 | Ser 173 | Arg 174 | Ala"
 }

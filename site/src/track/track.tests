@@ -1,5 +1,5 @@
 import test_tabs { BrowserTab, css, open_tab, wait }
-import ../helpers { extent_of, lane, tap_track, track }
+import ../helpers { extent_of, lane, location, tap_track, text_of, track }
 
 with test_tabs
 
@@ -44,4 +44,13 @@ test "the edges never cut a name or a number, as the track slides by at any zoom
       expect not labels.any(label => label.x + 1.0 < edge < label.x + label.width - 1.0)
     }
   }
+}
+
+test "taps lead from the whole chromosome to a gene, and then to a letter" {
+  tab = open_tab("/?view=1-2400000")
+  tap_track(tab, 10.0)
+  expect location(tab) == "29,679 – 35,471"
+  tap_track(tab, 20.0)
+  expect text_of(tab, ".picker h2") == "Letter 29,769" and location(tab) == "29,740 – 29,798"
+  expect tab.has_text(css(".outcomes"), "between genes")
 }
