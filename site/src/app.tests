@@ -1,7 +1,20 @@
 import test_tabs { css, open_tab, wait }
-import ./helpers { click, drag_track, location, text_of, track }
+import ./helpers { click, delete_letters, drag_track, go, location, text_of, track }
 
 with test_tabs
+
+test "the example in README.md runs as it's shown" {
+  tab = open_tab("/")
+  go(tab, "GLOW6.1 c.229del")
+  expect tab.texts(css(".verdict"))[..2] == ["Cut short", "Unchanged"]
+  expect tab.texts(css(".place"))[1] == "Exon 3, which this version leaves out"
+  expect tab.texts(css(".reason"))[0]
+    == "Frameshift: deleting 1 letter puts the triplets that follow out of step. "
+      + "Amino acids: 76 kept, 45 new. Reading ends at another stop, at 1,845,279."
+  expect tab.value("Or delete this many, starting here") == "1"
+  delete_letters(tab, "3")
+  expect tab.texts(css(".verdict"))[0] == "Altered"
+}
 
 test "the buttons zoom from the whole chromosome down to letters" {
   tab = open_tab("/")
